@@ -1,0 +1,14 @@
+# Notes
+
+## Open questions
+- **What is an output bit's bias?** SPEC.md doesn't say. Here it is the worst over all input bits, and not their average, since an average hides a bit that always follows one input bit and never follows another. A bias that equals the limit doesn't pass it.
+- **Are 0.0 and -0.0 different fields?** Here they are the same field, since they're equal as keys. So are all NaNs.
+
+## Rules that must always hold
+1. The same bytes and seed give the same hash, however I divide the input.
+2. Two different lists of fields never reach the mixer as the same bytes.
+3. The quality report flags every output bit whose measured bias passes my limit, and no other.
+4. Hashing never allocates, and no input makes it crash.
+5. A hash that I stored is still right later, and on any other machine.
+6. Every bit of my key, its length and the seed all count, so similar keys collide no more often than chance.
+7. The collision report counts every collision among my keys, and never mistakes a repeated key for one.

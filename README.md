@@ -1,0 +1,2 @@
+# keyhash
+A fast non-cryptographic hash for everyday keys, as a Stet package. SPEC.md says what it will do.
