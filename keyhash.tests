@@ -1,0 +1,52 @@
+import random
+import ./tests/plain
+
+fn expect_plain_hash(bytes: [u8], seed: u64) {
+  (high, low) = plain.hash(bytes, seed)
+  expect hash128(bytes, seed) == Hash128 { high, low }
+  expect hash64(bytes, seed) == low
+}
+
+test "every size up to three blocks agrees with the plain version" {
+  var rng = random.new(1)
+  bytes = rng.bytes(800)
+  for size in 0..=bytes.size { expect_plain_hash(bytes[..size], rng.next()) }
+}
+
+test "any bytes and seed agree with the plain version" (bytes: List<u8>, repeats: u8, seed: u64) {
+  expect_plain_hash(bytes, seed)
+  expect_plain_hash(bytes.repeat(repeats % 32), seed)
+}
+
+// These came from a separate version in C. Callers store hashes, so they must never change.
+test "the hashes of known inputs stay the same" {
+  bytes = List.filled_by(100_000, i => u8(i % 251))
+  all_ones = u64.max_value()
+  known: List<(Int, u64, Str)> = [
+    (0, 0, "0d3119f845fdce554bb487b134c94ccc"),
+    (0, all_ones, "5c605f7dd8139316d06ef2f498394291"),
+    (1, all_ones, "1b7b8c42a3e3e8ab560c784d188eb9dd"),
+    (3, 0, "440a1dc24b433baa8e9b035e9c04a1c8"),
+    (4, all_ones, "ab95a44ce0a5b93723c20295c81a831d"),
+    (7, 0, "b1fc1f3987ca7a862438eb5fa802ff30"),
+    (8, all_ones, "a5df64fd36ea6a50188e43dbc9c36bd0"),
+    (16, 0, "ac2599060b1d85be37e806a04d4776a6"),
+    (17, all_ones, "8830b753a3c4d70906d2ab792c4c5394"),
+    (32, 0, "0153f870b78bbc374a22177cf27e011a"),
+    (33, all_ones, "70beabbb521e3b097259bf3434ab04b7"),
+    (64, 0, "67aa38085594ee18df42a2d2b6596ec2"),
+    (256, all_ones, "ff1b781b67d0d03075e1a4e28c996e7d"),
+    (257, 0, "846d70cbbe36460f9ddaa86b903ffc83"),
+    (512, all_ones, "c6834f2353c9a19fff3985dd0ead56e9"),
+    (513, 0, "42b61c64b743942687e83b880a6c1064"),
+    (513, all_ones, "0fe5d935164f71f92723d91c8951cd45"),
+    (100_000, all_ones, "583e87e9bd72f141d4c750e5afe6dcac"),
+  ]
+
+  for (size, seed, digits) in known { expect "{hash128(bytes[..size], seed)}" == digits }
+}
+
+test "a 128-bit hash prints and sorts as one number" {
+  expect "{Hash128 { high: 1, low: 0xab }}" == "000000000000000100000000000000ab"
+  expect Hash128 { high: 0, low: 9 } < Hash128 { high: 1, low: 0 }
+}

@@ -1,0 +1,107 @@
+// The accumulators that long input runs through, 128 bytes at a time.
+//
+// Each of the 16 lanes is a Feistel network of two words. A round multiplies the halves of one word
+// together, which is the widest multiplication that vector units commonly have. Two properties make
+// up for its narrowness:
+// - A round can be undone if its input is known, so no input erases what came before it.
+// - Each input word goes into two lanes. A difference that later input cancels in one of them
+//   moves on to another, so a collision takes at least two lucky products, and not just one.
+//
+// Every constant and every step here is part of the hash's definition.
+
+import splitmix
+import ./mixer { Mixer }
+
+const lane_count = 16
+const stripe_size = lane_count * 8
+
+// Input reaches the lanes in whole blocks. Anything up to one block is quicker without them.
+pub const block_size = 2 * stripe_size
+
+// A word also goes to the lane this many places before its own, which is one AVX2 vector away. Half
+// of lane_count would be too far: two lanes would be each other's partner, and could cancel.
+const partner_distance = 4
+
+// The last stripe needs three rounds to be multiplied twice in both of its lanes. One is spare.
+const blank_rounds = 4
+
+// The first 64 fractional bits of the square roots of 29 and 31.
+const seed_salt = Mixer { x: 0x629a_292a_367c_d507, y: 0x9159_015a_3070_dd17 }
+const front_salts = salts(after: 0)
+const back_salts = salts(after: lane_count)
+
+fn salts(after: u8) -> [u64; lane_count] {
+  var words = [u64(0); lane_count]
+  for lane in 0..lane_count { words[lane] = splitmix.mix(u64(after + lane + 1)) }
+  words
+}
+
+// A round multiplies each lane's front word, and then the two change places.
+pub type Lanes { front: [u64; lane_count], back: [u64; lane_count] }
+
+pub inline fn Lanes.new(seed: u64) -> Lanes {
+  start = seed_salt.mix(seed, 0)
+  var lanes = Lanes { front: front_salts, back: back_salts }
+  for lane in 0..lane_count {
+    lanes.front[lane] +%= start.x
+    lanes.back[lane] ^= start.y
+  }
+
+  lanes
+}
+
+inline fn multiply_halves(word: u64) -> u64 { (word & 0xffff_ffff) *% (word >> 32) }
+
+inline fn Lanes.after_stripe(self, bytes: [u8], at: Int) -> Lanes {
+  require 0 <= at, at + stripe_size <= bytes.size
+
+  var next = self
+  for lane in 0..lane_count {
+    own = bytes.load_le64(at + lane * 8)
+    partner = bytes.load_le64(at + (lane + partner_distance) % lane_count * 8)
+
+    // The product is added last, since it's the last to be ready.
+    next.front[lane] = (@back[lane] +% own) +% multiply_halves(@front[lane])
+    next.back[lane] = @front[lane] ^ partner
+  }
+
+  next
+}
+
+pub inline fn Lanes.after_blocks(self, blocks: [u8]) -> Lanes {
+  require blocks.size % block_size == 0
+
+  var lanes = self
+  for at in 0..blocks.size by block_size {
+    lanes = lanes.after_stripe(blocks, at).after_stripe(blocks, at + stripe_size)
+  }
+
+  lanes
+}
+
+// Reduces the lanes to 128 bits.
+pub inline fn Lanes.merged(self) -> Mixer {
+  var lanes = self
+  for _ in 0..blank_rounds {
+    for lane in 0..lane_count {
+      front = lanes.front[lane]
+      lanes.front[lane] = lanes.back[lane] +% multiply_halves(front)
+      lanes.back[lane] = front
+    }
+  }
+
+  var sum = Mixer { x: 0, y: 0 }
+  for lane in 0..lane_count {
+    sum.x +%= lanes.front[lane]
+    sum.y +%= lanes.back[lane]
+  }
+
+  sum
+}
+
+// Runs a whole input's blocks through new lanes, which never have to leave the vector registers.
+pub simd fn mix_blocks(blocks: [u8], seed: u64) -> Mixer {
+  require blocks.size % block_size == 0
+
+  Lanes.new(seed).after_blocks(blocks).merged()
+}
