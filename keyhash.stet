@@ -3,6 +3,10 @@
 //     id = keyhash.hash64("apple")
 //     fingerprint = keyhash.hash128(contents, seed: 7)
 //
+//     var hasher = keyhash.Hasher()
+//     for piece in pieces { hasher.add(piece) }
+//     fingerprint = hasher.hash128()
+//
 // Careful: it isn't cryptographic. Don't rely on it against anyone who wants to cause a collision.
 
 pub module
@@ -10,7 +14,7 @@ pub module
 must only panic explicitly
 
 import hint
-import ./lanes { block_size }
+import ./lanes { Lanes, block_size }
 import ./mixer { Mixer }
 
 // `low` is the 64-bit hash of the same bytes and seed.
@@ -35,6 +39,81 @@ pub fn hash128(bytes: [u8], seed: u64 = 0) -> Hash128 {
   claim never allocates
 
   finish128(mix_all(bytes, seed), u64(bytes.size))
+}
+
+// Hashes input that arrives in pieces, and gives the hash that the whole input would have had. A
+// copy carries on by itself, so keys that share a prefix can share the work of hashing it.
+pub type Hasher {
+  seed: u64,
+  size: Int = 0,
+  // There are none until the input outgrows a block, so a short key doesn't pay to set them up.
+  lanes: Lanes? = none,
+  // A full block waits here too, since only more input shows that it isn't the tail.
+  buffer: [u8; block_size] = [0; block_size],
+  buffered: Int = 0,
+} where 0 <= buffered <= block_size and 0 <= size
+
+pub fn Hasher.new(seed: u64 = 0) -> Hasher {
+  claim never allocates
+
+  Hasher { seed }
+}
+
+// Adds the next piece of the input, which may be of any size.
+pub inline fn Hasher.add(edit self, piece: [u8]) {
+  claim never allocates
+
+  if piece.size <= block_size - @buffered {
+    @buffer[@buffered..@buffered + piece.size].copy_from(piece)
+    @buffered += piece.size
+  } else {
+    @add_past_buffer(piece)
+  }
+
+  @size += piece.size
+}
+
+// Fills the buffer and mixes it, mixes whole blocks straight from the piece, and keeps its tail.
+fn Hasher.add_past_buffer(edit self, piece: [u8]) {
+  require piece.size > block_size - @buffered
+
+  hint.no_inline()
+  if @lanes is none { @lanes = Lanes.new(@seed) }
+  edit started = @lanes else panic("the lanes were just set up")
+
+  var rest = piece
+  if @buffered > 0 {
+    room = block_size - @buffered
+    @buffer[@buffered..].copy_from(piece[..room])
+    started.add_blocks(@buffer)
+    rest = piece[room..]
+  }
+
+  tail_start = body_size(rest.size)
+  if tail_start > 0 { started.add_blocks(rest[..tail_start]) }
+  @buffered = rest.size - tail_start
+  @buffer[..@buffered].copy_from(rest[tail_start..])
+}
+
+// Returns the 64-bit hash of the input so far. More can be added afterward.
+pub fn Hasher.hash64(self) -> u64 {
+  claim never allocates
+
+  @mixed().low(u64(@size))
+}
+
+// Returns the 128-bit hash of the input so far. More can be added afterward.
+pub fn Hasher.hash128(self) -> Hash128 {
+  claim never allocates
+
+  finish128(@mixed(), u64(@size))
+}
+
+inline fn Hasher.mixed(self) -> Mixer {
+  tail = mixer.mix_tail(@buffer[..@buffered], u64(@size), @seed)
+  started = @lanes else return tail
+  body = started.finish()
+  tail.mix(body.x, body.y)
 }
 
 inline fn finish128(mixed: Mixer, size: u64) -> Hash128 {

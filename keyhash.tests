@@ -50,3 +50,58 @@ test "a 128-bit hash prints and sorts as one number" {
   expect "{Hash128 { high: 1, low: 0xab }}" == "000000000000000100000000000000ab"
   expect Hash128 { high: 0, low: 9 } < Hash128 { high: 1, low: 0 }
 }
+
+fn expect_hash_of(hasher: Hasher, whole: [u8], seed: u64) {
+  expect hasher.hash128() == hash128(whole, seed)
+  expect hasher.hash64() == hash64(whole, seed)
+}
+
+type PieceSize = Int where 0 <= it <= 3 * block_size + 1
+
+test "any pieces give the hash of the whole, after each piece" (sizes: List<PieceSize>, seed: u64) {
+  var rng = random.new(seed), hasher = Hasher(seed), whole = List<u8>()
+  expect_hash_of(hasher, whole, seed)
+  for size in sizes.first_items(12) {
+    piece = rng.bytes(size)
+    hasher.add(piece)
+    whole.extend(piece)
+    expect_hash_of(hasher, whole, seed)
+  }
+}
+
+test "three pieces that end at or beside the edges of blocks" {
+  edges = [0, 1, 255, 256, 257, 511, 512, 513, 768, 769]
+  var rng = random.new(2)
+  bytes = rng.bytes(3 * 769)
+  for first in edges {
+    for second in edges {
+      for third in edges {
+        var hasher = Hasher(seed: 5)
+        hasher.add(bytes[..first])
+        hasher.add(bytes[first..first + second])
+        hasher.add(bytes[first + second..first + second + third])
+        expect_hash_of(hasher, bytes[..first + second + third], 5)
+      }
+    }
+  }
+}
+
+test "one byte at a time" {
+  var rng = random.new(3), hasher = Hasher()
+  bytes = rng.bytes(800)
+  for at, byte in bytes {
+    hasher.add([byte])
+    expect_hash_of(hasher, bytes[..at + 1], 0)
+  }
+}
+
+test "a copy of a hasher carries on by itself" {
+  prefix = "shared/".repeat(each(1, 100))
+  var first = Hasher()
+  first.add(prefix)
+  var second = copy first
+  first.add("a")
+  second.add("b")
+  expect first.hash64() == hash64(prefix + "a")
+  expect second.hash64() == hash64(prefix + "b")
+}

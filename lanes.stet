@@ -68,7 +68,7 @@ inline fn Lanes.after_stripe(self, bytes: [u8], at: Int) -> Lanes {
   next
 }
 
-pub inline fn Lanes.after_blocks(self, blocks: [u8]) -> Lanes {
+inline fn Lanes.after_blocks(self, blocks: [u8]) -> Lanes {
   require blocks.size % block_size == 0
 
   var lanes = self
@@ -80,7 +80,7 @@ pub inline fn Lanes.after_blocks(self, blocks: [u8]) -> Lanes {
 }
 
 // Reduces the lanes to 128 bits.
-pub inline fn Lanes.merged(self) -> Mixer {
+inline fn Lanes.merged(self) -> Mixer {
   var lanes = self
   for _ in 0..blank_rounds {
     for lane in 0..lane_count {
@@ -105,3 +105,12 @@ pub simd fn mix_blocks(blocks: [u8], seed: u64) -> Mixer {
 
   Lanes.new(seed).after_blocks(blocks).merged()
 }
+
+// A stream keeps its lanes in memory between pieces, and uses these two instead.
+pub simd fn Lanes.add_blocks(edit self, blocks: [u8]) {
+  require blocks.size % block_size == 0
+
+  self = @after_blocks(blocks)
+}
+
+pub simd fn Lanes.finish(self) -> Mixer { @merged() }

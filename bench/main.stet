@@ -5,6 +5,12 @@ import random
 import xxh
 import extra/timing
 
+fn hash_in_pieces(bytes: [u8], piece_size: Int) -> u64 {
+  var hasher = keyhash.Hasher()
+  for piece in bytes.chunks(piece_size) { hasher.add(piece) }
+  hasher.hash64()
+}
+
 fn main() {
   var rng = random.new(1)
   for size in [3, 8, 16, 32, 64, 128, 256, 257, 512, 1024, 16_384, 1 << 20] {
@@ -15,6 +21,8 @@ fn main() {
       bench.time("xxh64", inputs, key => xxh.xxh64(key))
       bench.time("hash64", inputs, key => keyhash.hash64(key))
       bench.time("hash128", inputs, key => keyhash.hash128(key))
+      bench.time("pieces of 20", inputs, key => hash_in_pieces(key, 20))
+      bench.time("pieces of 4000", inputs, key => hash_in_pieces(key, 4000))
     })
 
     Console.print("{size} bytes\n{report.text()}\n")
