@@ -4,6 +4,7 @@ import keyhash
 import random
 import xxh
 import extra/timing
+import keyhash/fields
 
 fn hash_in_pieces(bytes: [u8], piece_size: Int) -> u64 {
   var hasher = keyhash.Hasher()
@@ -23,6 +24,7 @@ fn main() {
       bench.time("hash128", inputs, key => keyhash.hash128(key))
       bench.time("pieces of 20", inputs, key => hash_in_pieces(key, 20))
       bench.time("pieces of 4000", inputs, key => hash_in_pieces(key, 4000))
+      bench.time("with an int", inputs, key => fields.hash64([:int(key.size), :bytes(key)]))
     })
 
     Console.print("{size} bytes\n{report.text()}\n")

@@ -1,0 +1,79 @@
+import codec
+
+test "each type of field is fed as the documented bytes" {
+  key: List<Field> = [
+    :absent,
+    :bool(true),
+    :int(-2),
+    :unsigned(0x0102),
+    :float(1.0),
+    :text("hi"),
+    :bytes([0xff]),
+  ]
+
+  hex = "00 0000000000000000 01 0100000000000000 02 feffffffffffffff 03 0201000000000000 "
+    + "04 000000000000f03f 05 0200000000000000 6869 06 0100000000000000 ff"
+
+  bytes = codec.from_hex(hex.replace(" ", "")) else panic("the digits are hex")
+  expect hash128(key, seed: 9) == keyhash.hash128(bytes, seed: 9)
+  expect hash64(key, seed: 9) == keyhash.hash64(bytes, seed: 9)
+}
+
+test "no two lists of up to three look-alike fields have the same hash" {
+  nine_zeros = [u8(0); 9]
+  choices: List<Field> = [
+    :absent,
+    :bool(false),
+    :bool(true),
+    :int(0),
+    :int(1),
+    :int(-1),
+    :unsigned(0),
+    :unsigned(1),
+    :unsigned(u64.max_value()),
+    :float(0.0),
+    :float(F64.from_bits(1)),
+    :text(""),
+    :text("a"),
+    :text("aa"),
+    :bytes([]),
+    :bytes("a"),
+    :bytes(nine_zeros),
+  ]
+
+  var seen = Set.of([hash128([])])
+  for first in choices {
+    expect seen.add(hash128([first]))
+    for second in choices {
+      expect seen.add(hash128([first, second]))
+      for third in choices { expect seen.add(hash128([first, second, third])) }
+    }
+  }
+}
+
+test "moving the boundary between two fields changes the hash" {
+  text = "a".repeat(600)
+  var seen = Set<Hash128>()
+  for cut in 0..=text.size {
+    expect seen.add(hash128([:text(text[..cut]), :text(text[cut..])]))
+  }
+}
+
+test "floats that are equal, or both NaN, are the same field" {
+  expect hash128([:float(-0.0)]) == hash128([:float(0.0)])
+  expect hash128([:float(F64.from_bits(0xfff8_0000_0000_0001))]) == hash128([:float(0.0 / 0.0)])
+  expect hash128([:float(-1.0)]) != hash128([:float(1.0)])
+}
+
+test "adding fields one at a time gives the list's hash" (rows: List<(Int, Text)>, seed: u64) {
+  var hasher = Hasher(seed), all = List<Field>()
+  for (number, name) in rows {
+    hasher.add(:int(number))
+    hasher.add(:text(name))
+    all.push(:int(number))
+    all.push(:text(name))
+  }
+
+  expect hasher.hash128() == hash128(all, seed)
+  expect hasher.hash64() == hash64(all, seed)
+}
