@@ -1,0 +1,128 @@
+// Statistical checks of a hash. Each takes the hash as a function, so it can measure this
+// package's with any seed, a key of several fields, or another hash for comparison.
+//
+//     report = quality.avalanche(key_size: 16, bias_limit: 0.06, key => keyhash.hash128(key))
+//     if not report.flagged.is_empty() { Console.print("{report}") }
+//
+// Unlike hashing, the checks allocate.
+
+pub module
+
+must only panic explicitly
+
+import random
+import ./keyhash { Hash128 }
+
+// How many of a hash's low bits a check looks at. With 64, it measures `hash64`.
+pub type Width = Int where 1 <= it <= 128
+
+// A bias runs from 0, for a bit that flips in exactly half of the trials, to 1, for a bit that
+// always flips or never does. NaN isn't a limit, since nothing would ever be flagged.
+pub type BiasLimit = F64 where 0.0 <= it <= 1.0
+
+pub type Count = Size where it >= 1
+
+// An output bit's bias is the worst that it shows for any one input bit.
+pub data OutputBit { bias: F64, worst_input_bit: Int }
+
+// How evenly a flipped input bit spreads. Input bit 0 is the lowest bit of a key's first byte.
+pub type Avalanche {
+  pub readonly samples: Count,
+  pub readonly bias_limit: BiasLimit,
+  // `flips[i][o]` counts the samples in which flipping input bit i flipped output bit o.
+  pub readonly flips: List<[Size; 128]>,
+  // One for each output bit that was looked at, lowest first.
+  pub readonly output_bits: List<OutputBit>,
+  // The output bits whose bias is above the limit, lowest first.
+  pub readonly flagged: List<Int>,
+}
+
+Avalanche is Shown {
+  fn text(self) -> Text {
+    var text = "{@flagged.size} of {@output_bits.size} output bits have a bias above {@bias_limit}"
+    for number, bit in @output_bits {
+      if not @flagged.has(number) { continue }
+      text.add("\n  bit {number}: {bit.bias.to_fixed(4)}, for input bit {bit.worst_input_bit}")
+    }
+
+    text
+  }
+}
+
+// Flips each bit of `samples` random keys in turn, and counts the output bits that flip with it.
+// The same `sample_seed` draws the same keys. It calls `hash` about 8 * key_size * samples times,
+// and its report takes 8 KB for each byte of a key.
+pub fn avalanche(
+  key_size: Count,
+  bias_limit: BiasLimit,
+  samples: Count = 10_000,
+  bits: Width = 128,
+  sample_seed: u64 = 0,
+  hash: fn([u8]) -> Hash128,
+) -> Avalanche {
+  var rng = random.new(sample_seed), flips = List.filled(key_size * 8, [Size(0); 128])
+  for _ in 0..samples {
+    var key = rng.bytes(key_size)
+    before = hash(key)
+    for input_bit in 0..key_size * 8 {
+      mask = u8(1) << (input_bit % 8)
+      key[input_bit / 8] ^= mask
+      after = hash(key)
+      key[input_bit / 8] ^= mask
+      count_ones(edit flips[input_bit], low: before.low ^ after.low, high: before.high ^ after.high)
+    }
+  }
+
+  judge(flips, samples, bits, bias_limit)
+}
+
+// Returns a bias that a perfect hash is very unlikely to pass by chance, which makes it a sensible
+// limit. It is six standard deviations. More samples lower it, but one or two bytes have so few
+// values that even a perfect hash is uneven over all of them.
+pub fn chance_bias(key_size: Count, samples: Count = 10_000) -> BiasLimit {
+  pairs_of_keys = F64(2.0).pow(8.0 * F64(key_size) - 1.0)
+  deviation = (1.0 / F64(samples) + 1.0 / pairs_of_keys).sqrt()
+  BiasLimit.of(min(6.0 * deviation, 1.0)) else panic("a square root isn't negative")
+}
+
+fn count_ones(edit counts: [Size; 128], low: u64, high: u64) {
+  for bit in 0..64 {
+    counts[bit] += Int((low >> bit) & 1)
+    counts[64 + bit] += Int((high >> bit) & 1)
+  }
+}
+
+fn judge(
+  take flips: List<[Size; 128]>,
+  samples: Count,
+  bits: Width,
+  limit: BiasLimit,
+) -> Avalanche {
+  require flips.size > 0
+
+  var output_bits = List<OutputBit>(), flagged = List<Int>()
+  for number in 0..bits {
+    bit = worst_case(flips, number, samples)
+    if bit.bias > limit { flagged.push(number) }
+    output_bits.push(bit)
+  }
+
+  Avalanche { samples, bias_limit: limit, flips, output_bits, flagged }
+}
+
+fn worst_case(flips: [[Size; 128]], output_bit: Int, samples: Count) -> OutputBit {
+  require flips.size > 0, 0 <= output_bit < 128
+
+  var worst = OutputBit { bias: bias(flips[0][output_bit], samples), worst_input_bit: 0 }
+  for input_bit in 1..flips.size {
+    found = bias(flips[input_bit][output_bit], samples)
+    if found > worst.bias {
+      worst = OutputBit { bias: found, worst_input_bit: input_bit }
+    }
+  }
+
+  worst
+}
+
+// Only the division rounds, so 55 flips in 100 give the very same float as a limit written 0.1.
+fn bias(flips: Size, samples: Count) -> F64 { F64((2 * flips - samples).abs()) / F64(samples) }

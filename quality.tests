@@ -1,0 +1,81 @@
+fn good(key: [u8]) -> Hash128 { keyhash.hash128(key) }
+
+fn with_bit(hash: Hash128, bit: Int, is_set: Bool) -> Hash128 {
+  var words = [hash.low, hash.high]
+  mask = u64(1) << (bit % 64)
+  words[bit / 64] = if is_set { words[bit / 64] | mask } else { words[bit / 64] & ~mask }
+  Hash128 { high: words[1], low: words[0] }
+}
+
+fn has_bit(hash: Hash128, bit: Int) -> Bool {
+  ((if bit < 64 { hash.low } else { hash.high }) >> (bit % 64)) % 2 == 1
+}
+
+test "a stuck output bit is flagged, and no other" {
+  stuck = each(0, 63, 64, 127)
+  report = avalanche(3, 0.4, samples: 200, key => with_bit(good(key), stuck, true))
+  expect report.flagged == [stuck]
+  expect report.output_bits[stuck].bias == 1.0
+}
+
+test "a bit that's even on average, but ignores one input bit, is flagged" {
+  // Bit 5 never flips with input bit 23, always flips with input bit 22, and is fair otherwise.
+  report = avalanche(3, 0.4, samples: 200, key => {
+    fair = has_bit(good([key[0], key[1], key[2] & 0x3f]), 5)
+    with_bit(good(key), 5, fair != ((key[2] & 0x40) != 0))
+  })
+
+  expect report.flagged == [5]
+  expect report.flips[22][5] == 200 and report.flips[23][5] == 0
+  expect "{report}"
+    == "1 of 128 output bits have a bias above 0.4\n  bit 5: 1.0000, for input bit 22"
+}
+
+test "bits beyond the width aren't judged" {
+  report = avalanche(3, 0.4, samples: 200, bits: 64, key => Hash128 { ..good(key), high: 0 })
+  expect report.output_bits.size == 64 and report.flagged == []
+}
+
+test "flips are counted under the right input and output bits" {
+  report = avalanche(16, 0.5, samples: 3, key => {
+    Hash128 { high: key.load_le64(8), low: key.load_le64(0) }
+  })
+
+  expect report.flips.size == 128 and report.flagged.size == 128
+  for input_bit, row in report.flips {
+    for output_bit, count in row {
+      expect count == if input_bit == output_bit { 3 } else { 0 }
+    }
+  }
+}
+
+test "a bias that equals the limit doesn't pass it, on either side of a half" {
+  var row = [Size(50); 128]
+  (row[0], row[1], row[2], row[3]) = (55, 45, 56, 44)
+  expect judge([row], 100, 128, 0.1).flagged == [2, 3]
+  expect judge([row], 100, 128, 0.0).flagged == [0, 1, 2, 3]
+  expect judge([[0; 128]], 100, 128, 1.0).flagged == []
+}
+
+type Percent = Int where 0 <= it <= 100
+
+test "the flagged bits agree with a count in whole numbers" (percent: Percent, seed: u64) {
+  limit = F64(percent) / 100.0
+  report = avalanche(1, limit, samples: 20, bits: 70, sample_seed: seed, key => good(key))
+  var expected = List<Int>()
+  for bit in 0..70 {
+    if report.flips.any(row => (row[bit] - (20 - row[bit])).abs() * 100 > percent * 20) {
+      expected.push(bit)
+    }
+  }
+
+  expect report.flagged == expected
+}
+
+test "a limit has to be a bias" { expect BiasLimit.of(each(0.0 / 0.0, -0.1, 1.1)) is none }
+
+test "the bias that chance explains" {
+  expect chance_bias(16, 10_000).to_fixed(3) == "0.060"
+  expect chance_bias(1, 1_000_000).to_fixed(2) == "0.53"
+  expect chance_bias(1 << 40, 1) == 1.0
+}
