@@ -4,6 +4,8 @@
 //     report = quality.avalanche(key_size: 16, bias_limit: 0.06, key => keyhash.hash128(key))
 //     if not report.flagged.is_empty() { Console.print("{report}") }
 //
+//     Console.print("{quality.collisions(names, bits: 16, name => keyhash.hash128(name))}")
+//
 // Unlike hashing, the checks allocate.
 
 pub module
@@ -126,3 +128,62 @@ fn worst_case(flips: [[Size; 128]], output_bit: Int, samples: Count) -> OutputBi
 
 // Only the division rounds, so 55 flips in 100 give the very same float as a limit written 0.1.
 fn bias(flips: Size, samples: Count) -> F64 { F64((2 * flips - samples).abs()) / F64(samples) }
+
+// How often some keys collide. Three keys that share a hash make three pairs.
+pub data Collisions {
+  bits: Width,
+  distinct_keys: Int,
+  // Keys that equal an earlier one. They are left out of the other figures.
+  repeated_keys: Int,
+  colliding_pairs: Int,
+  // The mean of `colliding_pairs` for a perfect hash.
+  expected_pairs: F64,
+  // The positions of the first two keys that were found to collide.
+  example: (Int, Int)?,
+}
+
+Collisions is Shown {
+  fn text(self) -> Text {
+    pairs = @colliding_pairs.with_noun("colliding pair", "colliding pairs")
+    keys = @distinct_keys.with_noun("distinct key", "distinct keys")
+    "{pairs} among {keys} at {@bits} bits, where chance gives {@expected_pairs.to_fixed(1)}"
+  }
+}
+
+// The keys so far that have one hash.
+data Bucket { first_position: Int, size: Int }
+
+// Counts the pairs of different keys whose hashes agree in their low `bits` bits. A few million
+// keys should have none at 64 bits, so to learn more, pass the width of your table's index.
+pub fn collisions<K: Key + Copy>(
+  keys: [K],
+  bits: Width = 64,
+  hash: fn(K) -> Hash128,
+) -> Collisions {
+  var seen = Set<K>(), buckets = Map<(u64, u64), Bucket>()
+  var colliding_pairs = 0, example: (Int, Int)? = none
+  for position, key in keys {
+    if not seen.add(key) { continue }
+    empty = Bucket { first_position: position, size: 0 }
+    edit bucket = buckets.get_or_insert(low_bits(hash(key), bits), empty)
+    if bucket.size > 0 and example is none { example = (bucket.first_position, position) }
+    colliding_pairs += bucket.size
+    bucket.size += 1
+  }
+
+  all_pairs = if seen.size < 2 { 0.0 } else { F64(seen.size) * F64(seen.size - 1) / 2.0 }
+  Collisions {
+    bits,
+    distinct_keys: seen.size,
+    repeated_keys: keys.size - seen.size,
+    colliding_pairs,
+    expected_pairs: all_pairs / F64(2.0).powi(bits),
+    example,
+  }
+}
+
+// Returns the high and low words, with all but the lowest `bits` bits cleared.
+fn low_bits(hash: Hash128, bits: Width) -> (u64, u64) {
+  if bits <= 64 { return (0, hash.low & (u64.max_value() >> (64 - bits))) }
+  (hash.high & (u64.max_value() >> (128 - bits)), hash.low)
+}

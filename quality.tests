@@ -79,3 +79,49 @@ test "the bias that chance explains" {
   expect chance_bias(1, 1_000_000).to_fixed(2) == "0.53"
   expect chance_bias(1 << 40, 1) == 1.0
 }
+
+test "repeated keys aren't collisions" {
+  words: List<Text> = ["ant", "ant", "bee", "cat", "bee", "newt"]
+  report = collisions(words, bits: 4, word => Hash128 { high: 0, low: u64(word.size) })
+  expect report == Collisions {
+    bits: 4,
+    distinct_keys: 4,
+    repeated_keys: 2,
+    colliding_pairs: 3,
+    expected_pairs: 6.0 / 16.0,
+    example: (0, 2),
+  }
+
+  expect "{report}" == "3 colliding pairs among 4 distinct keys at 4 bits, where chance gives 0.4"
+}
+
+test "no keys have no collisions" {
+  report = collisions(List<Text>(), key => good(key))
+  expect "{report}" == "0 colliding pairs among 0 distinct keys at 64 bits, where chance gives 0.0"
+  expect report.example is none
+}
+
+fn one_bit(key: u8) -> Hash128 { with_bit(Hash128 { high: 0, low: 0 }, key % 128, true) }
+
+test "a width keeps exactly its low bits" {
+  bits = each(1..129)
+  keys = List.filled_by(128, i => u8(i))
+  outside = 128 - bits
+  expect collisions(keys, bits, one_bit).colliding_pairs == outside * (outside - 1) / 2
+}
+
+test "collisions agree with comparing every pair of keys" (keys: List<u8>, bits: Width) {
+  firsts = List.filled_by(keys.size, i => i).filter(i => not keys[..i].has(keys[i]))
+  var pairs = List<(Int, Int)>()
+  for count, later in firsts {
+    for earlier in firsts[..count] {
+      a = Int(keys[earlier]) % 128
+      b = Int(keys[later]) % 128
+      if a == b or (a >= bits and b >= bits) { pairs.push((earlier, later)) }
+    }
+  }
+
+  report = collisions(keys, bits, one_bit)
+  expect report.colliding_pairs == pairs.size and report.example == pairs.first()
+  expect report.distinct_keys == firsts.size and report.repeated_keys == keys.size - firsts.size
+}
