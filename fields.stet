@@ -12,7 +12,7 @@
 
 pub module
 
-must only panic explicitly
+must not panic
 
 import ./keyhash { Hash128 }
 

@@ -11,7 +11,7 @@
 
 pub module
 
-must only panic explicitly
+must not panic
 
 import hint
 import ./lanes { Lanes, block_size }
@@ -45,13 +45,14 @@ pub fn hash128(bytes: [u8], seed: u64 = 0) -> Hash128 {
 // copy carries on by itself, so keys that share a prefix can share the work of hashing it.
 pub type Hasher {
   seed: u64,
-  size: Int = 0,
+  // The hash takes the size modulo 2^64, so a stream can go on forever.
+  size: u64 = 0,
   // There are none until the input outgrows a block, so a short key doesn't pay to set them up.
   lanes: Lanes? = none,
   // A full block waits here too, since only more input shows that it isn't the tail.
   buffer: [u8; block_size] = [0; block_size],
   buffered: Int = 0,
-} where 0 <= buffered <= block_size and 0 <= size
+} where 0 <= buffered <= block_size
 
 pub fn Hasher.new(seed: u64 = 0) -> Hasher {
   claim never allocates
@@ -70,7 +71,7 @@ pub inline fn Hasher.add(edit self, piece: [u8]) {
     @add_past_buffer(piece)
   }
 
-  @size += piece.size
+  @size +%= u64(piece.size)
 }
 
 // Fills the buffer and mixes it, mixes whole blocks straight from the piece, and keeps its tail.
@@ -79,7 +80,7 @@ fn Hasher.add_past_buffer(edit self, piece: [u8]) {
 
   hint.no_inline()
   if @lanes is none { @lanes = Lanes.new(@seed) }
-  edit started = @lanes else panic("the lanes were just set up")
+  edit started = @lanes else never
 
   var rest = piece
   if @buffered > 0 {
@@ -99,18 +100,18 @@ fn Hasher.add_past_buffer(edit self, piece: [u8]) {
 pub fn Hasher.hash64(self) -> u64 {
   claim never allocates
 
-  @mixed().low(u64(@size))
+  @mixed().low(@size)
 }
 
 // Returns the 128-bit hash of the input so far. More can be added afterward.
 pub fn Hasher.hash128(self) -> Hash128 {
   claim never allocates
 
-  finish128(@mixed(), u64(@size))
+  finish128(@mixed(), @size)
 }
 
 inline fn Hasher.mixed(self) -> Mixer {
-  tail = mixer.mix_tail(@buffer[..@buffered], u64(@size), @seed)
+  tail = mixer.mix_tail(@buffer[..@buffered], @size, @seed)
   started = @lanes else return tail
   body = started.finish()
   tail.mix(body.x, body.y)

@@ -10,8 +10,6 @@
 
 pub module
 
-must only panic explicitly
-
 import random
 import ./keyhash { Hash128 }
 
