@@ -44,7 +44,9 @@ pub fn hash128(bytes: [u8], seed: u64 = 0) -> Hash128 {
 // Hashes input that arrives in pieces, and gives the hash that the whole input would have had. A
 // copy carries on by itself, so keys that share a prefix can share the work of hashing it.
 pub type Hasher {
-  seed: u64,
+  pub readonly seed: u64,
+  // All the input so far. Only proofs have it.
+  pub readonly fed: ProofOnly<List<u8>> = proof_only([]),
   // The hash takes the size modulo 2^64, so a stream can go on forever.
   size: u64 = 0,
   // There are none until the input outgrows a block, so a short key doesn't pay to set them up.
@@ -53,8 +55,20 @@ pub type Hasher {
   buffer: [u8; block_size] = [0; block_size],
   buffered: Int = 0,
 } where 0 <= buffered <= block_size
+  claim @size == @fed.size % (1 << 64)
+  claim @buffered == @fed.size - blocks_before_tail(@fed.size) * block_size
+  claim @buffer[..@buffered] == @fed[@fed.size - @buffered..]
+  claim (@lanes is none) == (@fed.size <= block_size)
+  claim if @lanes is some(started) {
+    started == Lanes.new(@seed).after(@fed, blocks_before_tail(@fed.size))
+  }
+
+spec fn blocks_before_tail(size: Int) -> Int {
+  if size <= 0 { 0 } else { (size - 1) / block_size }
+}
 
 pub fn Hasher.new(seed: u64 = 0) -> Hasher {
+  claim result.fed == [] and result.seed == seed
   claim never allocates
 
   Hasher { seed }
@@ -62,42 +76,67 @@ pub fn Hasher.new(seed: u64 = 0) -> Hasher {
 
 // Adds the next piece of the input, which may be of any size.
 pub inline fn Hasher.add(edit self, piece: [u8]) {
+  claim @fed == old @fed + piece and @seed == old @seed
   claim never allocates
 
-  if piece.size <= block_size - @buffered {
-    @buffer[@buffered..@buffered + piece.size].copy_from(piece)
-    @buffered += piece.size
-  } else {
-    @add_past_buffer(piece)
-  }
-
+  if piece.size > block_size - @buffered { return @add_past_buffer(piece) }
+  proof lanes.later_bytes_are_ignored(
+    Lanes.new(@seed),
+    @fed,
+    @fed + piece,
+    blocks_before_tail(@fed.size),
+  )
+  @buffer[@buffered..@buffered + piece.size].copy_from(piece)
+  @buffered += piece.size
   @size +%= u64(piece.size)
+  @fed = proof_only(@fed + piece)
 }
 
 // Fills the buffer and mixes it, mixes whole blocks straight from the piece, and keeps its tail.
 fn Hasher.add_past_buffer(edit self, piece: [u8]) {
   require piece.size > block_size - @buffered
+  claim @fed == old @fed + piece and @seed == old @seed
 
   hint.no_inline()
+  spec first = Lanes.new(@seed)
+  spec whole = @fed + piece
+  spec var done = blocks_before_tail(@fed.size)
+  proof lanes.later_bytes_are_ignored(first, @fed, whole, done)
   if @lanes is none { @lanes = Lanes.new(@seed) }
   edit started = @lanes else never
 
+  prove started == first.after(whole, done)
   var rest = piece
   if @buffered > 0 {
     room = block_size - @buffered
     @buffer[@buffered..].copy_from(piece[..room])
+    prove whole[done * block_size..done * block_size + block_size] == @buffer[..]
+    proof lanes.blocks_add_up(first, whole, done, @buffer, 1)
     started.add_blocks(@buffer)
+    spec done += 1
     rest = piece[room..]
   }
 
+  prove started == first.after(whole, done)
+  prove done * block_size + rest.size == whole.size
+  prove rest == whole[done * block_size..]
   tail_start = body_size(rest.size)
+  proof lanes.blocks_add_up(first, whole, done, rest[..tail_start], tail_start / block_size)
   if tail_start > 0 { started.add_blocks(rest[..tail_start]) }
   @buffered = rest.size - tail_start
   @buffer[..@buffered].copy_from(rest[tail_start..])
+  prove done + tail_start / block_size == blocks_before_tail(whole.size)
+  prove started == first.after(whole, blocks_before_tail(whole.size))
+  @size +%= u64(piece.size)
+  @fed = proof_only(@fed + piece)
 }
 
 // Returns the 64-bit hash of the input so far. More can be added afterward.
 pub fn Hasher.hash64(self) -> u64 {
+  claim every whole: [u8] {
+    if whole == @fed { result == hash64(whole, @seed) }
+  }
+
   claim never allocates
 
   @mixed().low(@size)
@@ -105,12 +144,27 @@ pub fn Hasher.hash64(self) -> u64 {
 
 // Returns the 128-bit hash of the input so far. More can be added afterward.
 pub fn Hasher.hash128(self) -> Hash128 {
+  claim every whole: [u8] {
+    if whole == @fed { result == hash128(whole, @seed) }
+  }
+
   claim never allocates
 
   finish128(@mixed(), @size)
 }
 
 inline fn Hasher.mixed(self) -> Mixer {
+  claim every whole: [u8] {
+    if whole == @fed { result == mix_all(whole, @seed) }
+  } by {
+    lanes.later_bytes_are_ignored(
+      Lanes.new(@seed),
+      whole[..whole.size - @buffered],
+      whole,
+      blocks_before_tail(whole.size),
+    )
+  }
+
   tail = mixer.mix_tail(@buffer[..@buffered], @size, @seed)
   started = @lanes else return tail
   body = started.finish()
@@ -138,6 +192,7 @@ fn mix_long(bytes: [u8], seed: u64) -> Mixer {
 // How many of an input's bytes go through the lanes: every block that has more input after it.
 inline fn body_size(size: Int) -> Int {
   require size > 0
+  claim result == blocks_before_tail(size) * block_size
 
   (size - 1) & ~(block_size - 1)
 }

@@ -68,19 +68,60 @@ inline fn Lanes.after_stripe(self, bytes: [u8], at: Int) -> Lanes {
   next
 }
 
+inline fn Lanes.after_block(self, block: [u8]) -> Lanes {
+  require block.size == block_size
+
+  @after_stripe(block, 0).after_stripe(block, stripe_size)
+}
+
+// The lanes after the first `count` blocks of some bytes.
+pub spec fn Lanes.after(self, bytes: [u8], count: Int) -> Lanes {
+  if count <= 0 or count * block_size > bytes.size { return self }
+  @after(bytes, count - 1).after_block(bytes[(count - 1) * block_size..count * block_size])
+}
+
+// The lanes depend only on the blocks that they have read.
+pub proof fn later_bytes_are_ignored(lanes: Lanes, bytes: [u8], longer: [u8], count: Int) {
+  require 0 <= count * block_size <= bytes.size <= longer.size, longer[..bytes.size] == bytes
+  claim lanes.after(longer, count) == lanes.after(bytes, count)
+
+  if count > 0 {
+    later_bytes_are_ignored(lanes, bytes, longer, count - 1)
+    prove longer[(count - 1) * block_size..count * block_size]
+      == bytes[(count - 1) * block_size..count * block_size]
+  }
+}
+
+// Reading some blocks and then the next ones is the same as reading them all at once.
+pub proof fn blocks_add_up(lanes: Lanes, bytes: [u8], done: Int, next: [u8], count: Int) {
+  require 0 <= done, 0 <= count * block_size <= next.size
+  require done * block_size + next.size <= bytes.size
+  require bytes[done * block_size..done * block_size + next.size] == next
+  claim lanes.after(bytes, done).after(next, count) == lanes.after(bytes, done + count)
+
+  if count > 0 {
+    blocks_add_up(lanes, bytes, done, next, count - 1)
+    prove next[(count - 1) * block_size..count * block_size]
+      == bytes[(done + count - 1) * block_size..(done + count) * block_size]
+  }
+}
+
 inline fn Lanes.after_blocks(self, blocks: [u8]) -> Lanes {
   require blocks.size % block_size == 0
+  claim result == @after(blocks, blocks.size / block_size)
 
   var lanes = self
   for at in 0..blocks.size by block_size {
-    lanes = lanes.after_stripe(blocks, at).after_stripe(blocks, at + stripe_size)
+    invariant lanes == @after(blocks, at / block_size)
+
+    lanes = lanes.after_block(blocks[at..at + block_size])
   }
 
   lanes
 }
 
 // Reduces the lanes to 128 bits.
-inline fn Lanes.merged(self) -> Mixer {
+pub inline fn Lanes.merged(self) -> Mixer {
   var lanes = self
   for _ in 0..blank_rounds {
     for lane in 0..lane_count {
@@ -102,6 +143,7 @@ inline fn Lanes.merged(self) -> Mixer {
 // Runs a whole input's blocks through new lanes, which never have to leave the vector registers.
 pub simd fn mix_blocks(blocks: [u8], seed: u64) -> Mixer {
   require blocks.size % block_size == 0
+  claim result == Lanes.new(seed).after(blocks, blocks.size / block_size).merged()
 
   Lanes.new(seed).after_blocks(blocks).merged()
 }
@@ -109,8 +151,13 @@ pub simd fn mix_blocks(blocks: [u8], seed: u64) -> Mixer {
 // A stream keeps its lanes in memory between pieces, and uses these two instead.
 pub simd fn Lanes.add_blocks(edit self, blocks: [u8]) {
   require blocks.size % block_size == 0
+  claim self == (old self).after(blocks, blocks.size / block_size)
 
   self = @after_blocks(blocks)
 }
 
-pub simd fn Lanes.finish(self) -> Mixer { @merged() }
+pub simd fn Lanes.finish(self) -> Mixer {
+  claim result == @merged()
+
+  @merged()
+}

@@ -1,0 +1,26 @@
+// Laws about several calls. This file has no "pub module" line, so users can't import it.
+
+import ./keyhash
+
+// The same bytes and seed give the same hash, however the input is divided. Each size is that of
+// the next piece, for as long as the input lasts.
+pub fn division_is_ignored(whole: [u8], sizes: [Size], seed: u64) -> Bool {
+  claim result
+
+  var hasher = keyhash.Hasher(seed), at: Size = 0
+  for size in sizes {
+    invariant at <= whole.size and hasher.fed == whole[..at] and hasher.seed == seed
+
+    end = min(at + size, whole.size)
+    hasher.add(whole[at..end])
+    at = end
+  }
+
+  hasher.add(whole[at..])
+  hasher.hash64() == keyhash.hash64(whole, seed)
+    and hasher.hash128() == keyhash.hash128(whole, seed)
+}
+
+pub proof fn low_half_is_hash64(bytes: [u8], seed: u64) {
+  claim keyhash.hash128(bytes, seed).low == keyhash.hash64(bytes, seed)
+}
