@@ -27,8 +27,37 @@ pub type Field =
   | text(Str)
   | bytes([u8])
 
+// Whether two fields have the same type and value.
+pub spec fn Field.is_same_as(self, other: Field) -> Bool {
+  self == other or (self is :float(a) and other is :float(b) and a.is_nan() and b.is_nan())
+}
+
+// The bytes that a field is fed to the mixer as.
+pub spec fn Field.encoded(self) -> [u8] { [@tag()] + @word().le_bytes()[..] + @contents() }
+
+// The bytes that a list of fields is fed to the mixer as.
+pub spec fn encoded(fields: [Field]) -> [u8] {
+  if fields.size == 0 { [] } else { fields[0].encoded() + encoded(fields[1..]) }
+}
+
+// Different lists of fields are never fed to the mixer as the same bytes.
+pub proof fn only_same_fields_share_bytes(a: [Field], b: [Field]) {
+  require encoded(a) == encoded(b)
+  claim a.size == b.size
+  claim every i in 0..a.size { a[i].is_same_as(b[i]) }
+
+  if a.size > 0 and b.size > 0 {
+    first_field_is_fixed(a[0], encoded(a[1..]), b[0], encoded(b[1..]))
+    only_same_fields_share_bytes(a[1..], b[1..])
+  }
+}
+
 // Returns the 64-bit hash of a list of fields.
 pub inline fn hash64(fields: [Field], seed: u64 = 0) -> u64 {
+  claim every bytes: [u8] {
+    if bytes == encoded(fields) { result == keyhash.hash64(bytes, seed) }
+  }
+
   claim never allocates
 
   var hasher = Hasher(seed)
@@ -38,6 +67,10 @@ pub inline fn hash64(fields: [Field], seed: u64 = 0) -> u64 {
 
 // Returns the 128-bit hash of a list of fields.
 pub inline fn hash128(fields: [Field], seed: u64 = 0) -> Hash128 {
+  claim every bytes: [u8] {
+    if bytes == encoded(fields) { result == keyhash.hash128(bytes, seed) }
+  }
+
   claim never allocates
 
   var hasher = Hasher(seed)
@@ -48,7 +81,13 @@ pub inline fn hash128(fields: [Field], seed: u64 = 0) -> Hash128 {
 // Takes fields one at a time. It has no way to add bare bytes, which could pass for other fields.
 pub type Hasher { stream: keyhash.Hasher }
 
+// All that has been fed to the mixer.
+pub spec fn Hasher.fed(self) -> [u8] { @stream.fed }
+
+pub spec fn Hasher.seed(self) -> u64 { @stream.seed }
+
 pub inline fn Hasher.new(seed: u64 = 0) -> Hasher {
+  claim result.fed() == [] and result.seed() == seed
   claim never allocates
 
   Hasher { stream: keyhash.Hasher(seed) }
@@ -56,6 +95,7 @@ pub inline fn Hasher.new(seed: u64 = 0) -> Hasher {
 
 // Adds the key's next field.
 pub inline fn Hasher.add(edit self, field: Field) {
+  claim @fed() == (old self).fed() + field.encoded() and @seed() == (old self).seed()
   claim never allocates
 
   @stream.add([field.tag()])
@@ -65,13 +105,23 @@ pub inline fn Hasher.add(edit self, field: Field) {
 
 // Adds each of the fields in turn.
 pub inline fn Hasher.add_all(edit self, fields: [Field]) {
+  claim @fed() == (old self).fed() + encoded(fields) and @seed() == (old self).seed()
   claim never allocates
 
-  for field in fields { @add(field) }
+  for at, field in fields {
+    invariant @fed() + encoded(fields[at..]) == (old self).fed() + encoded(fields)
+    invariant @seed() == (old self).seed()
+
+    @add(field)
+  }
 }
 
 // Returns the 64-bit hash of the fields so far. More can be added afterward.
 pub fn Hasher.hash64(self) -> u64 {
+  claim every bytes: [u8] {
+    if bytes == @fed() { result == keyhash.hash64(bytes, @seed()) }
+  }
+
   claim never allocates
 
   @stream.hash64()
@@ -79,6 +129,10 @@ pub fn Hasher.hash64(self) -> u64 {
 
 // Returns the 128-bit hash of the fields so far. More can be added afterward.
 pub fn Hasher.hash128(self) -> Hash128 {
+  claim every bytes: [u8] {
+    if bytes == @fed() { result == keyhash.hash128(bytes, @seed()) }
+  }
+
   claim never allocates
 
   @stream.hash128()
@@ -116,4 +170,31 @@ inline fn Field.contents(self) -> [u8] {
     :bytes(bytes) => bytes
     :absent | :bool(_) | :int(_) | :unsigned(_) | :float(_) => []
   }
+}
+
+// The bytes say what the first field is, and where it ends.
+proof fn first_field_is_fixed(a: Field, after_a: [u8], b: Field, after_b: [u8]) {
+  require a.encoded() + after_a == b.encoded() + after_b
+  claim a.is_same_as(b) and after_a == after_b
+
+  spec left = a.encoded() + after_a
+  spec right = b.encoded() + after_b
+  prove left[0] == a.tag() and right[0] == b.tag()
+  prove left[1..9] == a.word().le_bytes()[..] and right[1..9] == b.word().le_bytes()[..]
+  bytes_fix_word(a.word(), b.word())
+  header_fixes_field(a, b)
+  prove left[9..9 + a.contents().size] == a.contents()
+    and right[9..9 + b.contents().size] == b.contents()
+  prove left[9 + a.contents().size..] == after_a and right[9 + b.contents().size..] == after_b
+}
+
+proof fn bytes_fix_word(a: u64, b: u64) {
+  require a.le_bytes()[..] == b.le_bytes()[..]
+  claim a == b
+}
+
+proof fn header_fixes_field(a: Field, b: Field) {
+  require a.tag() == b.tag(), a.word() == b.word()
+  claim a.contents().size == b.contents().size
+  claim if a.contents() == b.contents() { a.is_same_as(b) }
 }
