@@ -1,6 +1,7 @@
 // Laws about several calls. This file has no "pub module" line, so users can't import it.
 
 import ./keyhash
+import ./quality
 
 // The same bytes and seed give the same hash, however the input is divided. Each size is that of
 // the next piece, for as long as the input lasts.
@@ -23,4 +24,18 @@ pub fn division_is_ignored(whole: [u8], sizes: [Size], seed: u64) -> Bool {
 
 pub proof fn low_half_is_hash64(bytes: [u8], seed: u64) {
   claim keyhash.hash128(bytes, seed).low == keyhash.hash64(bytes, seed)
+}
+
+// The rule about flags, as a caller sees it. It's stated for a call, since the claims of a function
+// that takes a closure are only proved where it's called.
+pub fn check_own_hash(
+  key_size: quality.Count,
+  limit: quality.BiasLimit,
+  samples: quality.Count,
+  seed: u64,
+) -> quality.Avalanche {
+  claim result.output_bits.size == 128
+  claim every number, bit in result.output_bits { result.flagged.has(number) == (bit.bias > limit) }
+
+  quality.avalanche(key_size, limit, samples, key => keyhash.hash128(key, seed))
 }

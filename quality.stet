@@ -36,6 +36,21 @@ pub type Avalanche {
   // The output bits whose bias is above the limit, lowest first.
   pub readonly flagged: List<Int>,
 }
+  claim @output_bits.size <= 128
+  // A bit is flagged exactly when the bias that the report gives for it is above the limit.
+  claim every number, bit in @output_bits { @flagged.has(number) == (bit.bias > @bias_limit) }
+  claim every number in @flagged { 0 <= number < @output_bits.size }
+  // No count shows a bias above the limit without its output bit being flagged.
+  claim every number in 0..@output_bits.size {
+    every row in @flips {
+      if bias(row[number], @samples) > @bias_limit { @flagged.has(number) }
+    }
+  }
+  // Every bias in the report was really measured, for the input bit that it names.
+  claim every number, bit in @output_bits {
+    0 <= bit.worst_input_bit < @flips.size
+      and identical(bit.bias, bias(@flips[bit.worst_input_bit][number], @samples))
+  }
 
 Avalanche is Shown {
   fn text(self) -> Text {
@@ -60,6 +75,9 @@ pub fn avalanche(
   sample_seed: u64 = 0,
   hash: fn([u8]) -> Hash128,
 ) -> Avalanche {
+  claim result.bias_limit == bias_limit and result.samples == samples
+  claim result.output_bits.size == bits and result.flips.size == key_size * 8
+
   var rng = random.new(sample_seed), flips = List.filled(key_size * 8, [Size(0); 128])
   for _ in 0..samples {
     var key = rng.bytes(key_size)
@@ -99,9 +117,19 @@ fn judge(
   limit: BiasLimit,
 ) -> Avalanche {
   require flips.size > 0
+  claim result.bias_limit == limit and result.samples == samples
+  claim result.output_bits.size == bits and result.flips == old flips
 
   var output_bits = List<OutputBit>(), flagged = List<Int>()
   for number in 0..bits {
+    invariant output_bits.size == number
+    invariant every done in 0..number {
+      identical(output_bits[done], worst_case(flips, done, samples))
+    }
+
+    invariant every done in 0..number { flagged.has(done) == (output_bits[done].bias > limit) }
+    invariant every done in flagged { 0 <= done < number }
+
     bit = worst_case(flips, number, samples)
     if bit.bias > limit { flagged.push(number) }
     output_bits.push(bit)
@@ -112,9 +140,16 @@ fn judge(
 
 fn worst_case(flips: [[Size; 128]], output_bit: Int, samples: Count) -> OutputBit {
   require flips.size > 0, 0 <= output_bit < 128
+  claim every row in flips { bias(row[output_bit], samples) <= result.bias }
+  claim 0 <= result.worst_input_bit < flips.size
+  claim identical(result.bias, bias(flips[result.worst_input_bit][output_bit], samples))
 
   var worst = OutputBit { bias: bias(flips[0][output_bit], samples), worst_input_bit: 0 }
   for input_bit in 1..flips.size {
+    invariant every done in 0..input_bit { bias(flips[done][output_bit], samples) <= worst.bias }
+    invariant 0 <= worst.worst_input_bit < flips.size
+    invariant identical(worst.bias, bias(flips[worst.worst_input_bit][output_bit], samples))
+
     found = bias(flips[input_bit][output_bit], samples)
     if found > worst.bias {
       worst = OutputBit { bias: found, worst_input_bit: input_bit }
@@ -125,7 +160,11 @@ fn worst_case(flips: [[Size; 128]], output_bit: Int, samples: Count) -> OutputBi
 }
 
 // Only the division rounds, so 55 flips in 100 give the very same float as a limit written 0.1.
-fn bias(flips: Size, samples: Count) -> F64 { F64((2 * flips - samples).abs()) / F64(samples) }
+fn bias(flips: Size, samples: Count) -> F64 {
+  claim result >= 0.0
+
+  F64((2 * flips - samples).abs()) / F64(samples)
+}
 
 // How often some keys collide. Three keys that share a hash make three pairs.
 pub data Collisions {
