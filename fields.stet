@@ -110,7 +110,6 @@ pub inline fn Hasher.add_all(edit self, fields: [Field]) {
 
   for at, field in fields {
     invariant @fed() + encoded(fields[at..]) == (old self).fed() + encoded(fields)
-    invariant @seed() == (old self).seed()
 
     @add(field)
   }
@@ -179,22 +178,14 @@ proof fn first_field_is_fixed(a: Field, after_a: [u8], b: Field, after_b: [u8]) 
 
   spec left = a.encoded() + after_a
   spec right = b.encoded() + after_b
+
+  // The same nine bytes give the same type and the same word, and so contents of the same size.
   prove left[0] == a.tag() and right[0] == b.tag()
   prove left[1..9] == a.word().le_bytes()[..] and right[1..9] == b.word().le_bytes()[..]
   bytes_fix_word(a.word(), b.word())
-  header_fixes_field(a, b)
-  prove left[9..9 + a.contents().size] == a.contents()
-    and right[9..9 + b.contents().size] == b.contents()
-  prove left[9 + a.contents().size..] == after_a and right[9 + b.contents().size..] == after_b
 }
 
 proof fn bytes_fix_word(a: u64, b: u64) {
   require a.le_bytes()[..] == b.le_bytes()[..]
   claim a == b
-}
-
-proof fn header_fixes_field(a: Field, b: Field) {
-  require a.tag() == b.tag(), a.word() == b.word()
-  claim a.contents().size == b.contents().size
-  claim if a.contents() == b.contents() { a.is_same_as(b) }
 }

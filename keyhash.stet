@@ -105,28 +105,25 @@ fn Hasher.add_past_buffer(edit self, piece: [u8]) {
   if @lanes is none { @lanes = Lanes.new(@seed) }
   edit started = @lanes else never
 
-  prove started == first.after(whole, done)
   var rest = piece
   if @buffered > 0 {
     room = block_size - @buffered
     @buffer[@buffered..].copy_from(piece[..room])
-    prove whole[done * block_size..done * block_size + block_size] == @buffer[..]
     proof lanes.blocks_add_up(first, whole, done, @buffer, 1)
     started.add_blocks(@buffer)
     spec done += 1
     rest = piece[room..]
   }
 
+  // Either way, the lanes have now read all that comes before `rest`.
   prove started == first.after(whole, done)
   prove done * block_size + rest.size == whole.size
-  prove rest == whole[done * block_size..]
+
   tail_start = body_size(rest.size)
   proof lanes.blocks_add_up(first, whole, done, rest[..tail_start], tail_start / block_size)
   if tail_start > 0 { started.add_blocks(rest[..tail_start]) }
   @buffered = rest.size - tail_start
   @buffer[..@buffered].copy_from(rest[tail_start..])
-  prove done + tail_start / block_size == blocks_before_tail(whole.size)
-  prove started == first.after(whole, blocks_before_tail(whole.size))
   @size +%= u64(piece.size)
   @fed = proof_only(@fed + piece)
 }

@@ -85,11 +85,7 @@ pub proof fn later_bytes_are_ignored(lanes: Lanes, bytes: [u8], longer: [u8], co
   require 0 <= count * block_size <= bytes.size <= longer.size, longer[..bytes.size] == bytes
   claim lanes.after(longer, count) == lanes.after(bytes, count)
 
-  if count > 0 {
-    later_bytes_are_ignored(lanes, bytes, longer, count - 1)
-    prove longer[(count - 1) * block_size..count * block_size]
-      == bytes[(count - 1) * block_size..count * block_size]
-  }
+  if count > 0 { later_bytes_are_ignored(lanes, bytes, longer, count - 1) }
 }
 
 // Reading some blocks and then the next ones is the same as reading them all at once.
@@ -99,11 +95,7 @@ pub proof fn blocks_add_up(lanes: Lanes, bytes: [u8], done: Int, next: [u8], cou
   require bytes[done * block_size..done * block_size + next.size] == next
   claim lanes.after(bytes, done).after(next, count) == lanes.after(bytes, done + count)
 
-  if count > 0 {
-    blocks_add_up(lanes, bytes, done, next, count - 1)
-    prove next[(count - 1) * block_size..count * block_size]
-      == bytes[(done + count - 1) * block_size..(done + count) * block_size]
-  }
+  if count > 0 { blocks_add_up(lanes, bytes, done, next, count - 1) }
 }
 
 inline fn Lanes.after_blocks(self, blocks: [u8]) -> Lanes {

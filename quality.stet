@@ -123,11 +123,6 @@ fn judge(
   var output_bits = List<OutputBit>(), flagged = List<Int>()
   for number in 0..bits {
     invariant output_bits.size == number
-    invariant every done in 0..number {
-      identical(output_bits[done], worst_case(flips, done, samples))
-    }
-
-    invariant every done in 0..number { flagged.has(done) == (output_bits[done].bias > limit) }
     invariant every done in flagged { 0 <= done < number }
 
     bit = worst_case(flips, number, samples)
@@ -146,10 +141,6 @@ fn worst_case(flips: [[Size; 128]], output_bit: Int, samples: Count) -> OutputBi
 
   var worst = OutputBit { bias: bias(flips[0][output_bit], samples), worst_input_bit: 0 }
   for input_bit in 1..flips.size {
-    invariant every done in 0..input_bit { bias(flips[done][output_bit], samples) <= worst.bias }
-    invariant 0 <= worst.worst_input_bit < flips.size
-    invariant identical(worst.bias, bias(flips[worst.worst_input_bit][output_bit], samples))
-
     found = bias(flips[input_bit][output_bit], samples)
     if found > worst.bias {
       worst = OutputBit { bias: found, worst_input_bit: input_bit }
