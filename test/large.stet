@@ -3,7 +3,7 @@
 
 import keyhash
 
-type WrongHash { size: Int, found: Text }
+data WrongHash { size: Int, found: Text }
 
 fn check(size: Int, hash: keyhash.Hash128, digits: Str) {
   if "{hash}" != digits { fail WrongHash { size, found: "{hash}" } }
