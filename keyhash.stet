@@ -13,7 +13,6 @@ pub module
 
 must not panic
 
-import hint
 import ./lanes { Lanes, block_size }
 import ./mixer { Mixer }
 
@@ -97,7 +96,6 @@ fn Hasher.add_past_buffer(edit self, piece: [u8]) {
   require piece.size > block_size - @buffered
   claim @fed == old @fed + piece and @seed == old @seed
 
-  hint.no_inline()
   spec first = Lanes.new(@seed)
   spec whole = @fed + piece
   spec var done = blocks_before_tail(@fed.size)
@@ -180,7 +178,6 @@ inline fn mix_all(bytes: [u8], seed: u64) -> Mixer {
 fn mix_long(bytes: [u8], seed: u64) -> Mixer {
   require bytes.size > block_size
 
-  hint.no_inline()
   tail_start = body_size(bytes.size)
   body = lanes.mix_blocks(bytes[..tail_start], seed)
   mixer.mix_tail(bytes[tail_start..], u64(bytes.size), seed).mix(body.x, body.y)
