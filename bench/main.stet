@@ -7,6 +7,8 @@ import extra/timing
 import keyhash/fields
 
 fn hash_in_pieces(bytes: [u8], piece_size: Int) -> u64 {
+  require piece_size > 0
+
   var hasher = keyhash.Hasher()
   for piece in bytes.chunks(piece_size) { hasher.add(piece) }
   hasher.hash64()
