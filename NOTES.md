@@ -12,3 +12,9 @@
 5. A hash that I stored is still right later, and on any other machine.
 6. Every bit of my key, its length and the seed all count, so similar keys collide no more often than chance.
 7. The collision report counts every collision among my keys, and never mistakes a repeated key for one.
+
+## Other rules
+- Fields of different types differ even when their values look alike: `:int(1)` isn't `:unsigned(1)`, and `:text("a")` isn't `:bytes("a")`.
+- The avalanche check draws its own random keys, the same ones each time unless the caller changes `sample_seed`. The collision check uses the caller's keys.
+- The collision check counts pairs, so three different keys with one hash count as three.
+- A bias limit is from 0 to 1. NaN is refused, since it would never flag anything.

@@ -1,2 +1,74 @@
 # keyhash
-A fast non-cryptographic hash for everyday keys, as a Stet package. SPEC.md says what it will do.
+A fast 64-bit and 128-bit hash for table keys, fingerprints and checksums, as a Stet package. It hashes a slice, a stream of pieces or a list of typed fields, without allocating, and it can measure its own quality on your keys.
+
+It isn't cryptographic. Someone who knows the seed can make collisions, so don't use it for signatures, passwords or anything else that has an opponent.
+
+## Using it
+Add it with `stet add PATH/TO/keyhash you/keyhash`, and then:
+
+```stet
+import you/keyhash
+import you/keyhash/fields
+import you/keyhash/quality
+
+fn main() {
+  // Bytes or text, with an optional seed.
+  Console.print(keyhash.hash64("hello, world").hex(16))  // 29d67326a3049814
+  Console.print("{keyhash.hash128("hello, world", seed: 7)}")
+
+  // Pieces give the hash of the whole.
+  var hasher = keyhash.Hasher()
+  hasher.add("hello, ")
+  hasher.add("world")
+  Console.print(hasher.hash64().hex(16))  // 29d67326a3049814
+
+  // Fields keep their types and boundaries, whether they come singly or in a list.
+  var key = fields.Hasher()
+  key.add(:text("orders"))
+  key.add(:int(42))
+  Console.print("{key.hash64() == fields.hash64([:text("orders"), :int(42)])}")  // true
+
+  // Which output bits are biased, for random keys of 16 bytes?
+  spread = quality.avalanche(key_size: 16, bias_limit: 0.06, bytes => keyhash.hash128(bytes))
+  Console.print("{spread}")  // 0 of 128 output bits have a bias above 0.06
+
+  // How often would my keys collide in a table of 2^16 slots?
+  names = List.filled_by(1000, i => "user-{i}")
+  Console.print("{quality.collisions(names, bits: 16, name => keyhash.hash128(name))}")
+}
+```
+
+- `hash64` is the low half of `hash128`. A hasher gives either at any time, and can carry on afterward.
+- A field is `:text`, `:bytes`, `:int`, `:unsigned`, `:float`, `:bool` or `:absent`. For a list inside a key, add its size and then its items.
+- A bias is 0 if an output bit flips in half of the trials, and 1 if it always or never does. A finite sample always shows some, so pick a limit of at least `quality.chance_bias(key_size, samples)`. That's 0.06 for the default 10,000 samples, with keys of four bytes or more.
+
+demo/main.stet is a longer tour, and bench/main.stet times the hash. Build either as in `stet build demo/main.stet -o tmp/demo`.
+
+## How it works
+A key of up to 16 bytes takes three multiplications, or four for 128 bits. Up to 256 bytes go through one or two chains of those (mixer.stet). Longer input runs through 16 independent accumulators in vector registers (lanes.stet). tests/plain.tests defines the same hash in plain code, which is the place to start a port.
+
+| Input, in cache | `hash64` | The standard library's XXH64 |
+|-|-:|-:|
+| 16 bytes | 4 ns | 7 ns |
+| 64 bytes | 8 ns | 13 ns |
+| 256 bytes | 20 ns | 30 ns |
+| 1 KB | 50 ns | 86 ns |
+| 1 MB | 38 GB/s | 16 GB/s |
+
+Those are from one core of a 2.1 GHz Xeon, with AVX2.
+
+The 128-bit hash is for telling apart very many ordinary inputs. By design, a pair of inputs that's chosen to suit its structure may still collide for about one seed in 2^64.
+
+## What's proved
+- The same bytes and seed give the same hash, however the input is divided.
+- Different lists of fields are never fed to the mixer as the same bytes, and a list's hash is the hash of those bytes. As floats, 0.0 and -0.0 are one field, and so are all NaNs.
+- The avalanche report flags an output bit exactly when its bias, for some input bit, is above your limit. That's proved for this package's hash, with any seed. Counting the flips, and the formula that turns a count into a bias, are only tested.
+- Hashing bytes, pieces or fields never allocates and never panics.
+- `hash64` is the low half of `hash128`.
+
+## What's only tested
+- The hash's values: against the plain version at every size up to 800 bytes, and against fixed hashes from a separate version in C, up to a stream of 4.3 GB. They've only been run on x86-64.
+- Its quality: the spread of key bits and seed bits on each path, and collisions among counters, names, runs of zeros and keys with two bits set (test/statistics.stet). It hasn't been through SMHasher.
+- The collision report, against comparing every pair of keys.
+
+The quality checks allocate, and their counters are checked for overflow at run time.
