@@ -12,6 +12,7 @@ pub module
 
 import random
 import ./keyhash { Hash128 }
+import ./tally { Tally }
 
 // How many of a hash's low bits a check looks at. With 64, it measures `hash64`.
 pub type Width = Int where 1 <= it <= 128
@@ -78,20 +79,47 @@ pub fn avalanche(
   claim result.bias_limit == bias_limit and result.samples == samples
   claim result.output_bits.size == bits and result.flips.size == key_size * 8
 
-  var rng = random.new(sample_seed), flips = List.filled(key_size * 8, [Size(0); 128])
+  var rng = random.new(sample_seed), tally = Tally(key_size * 16)
+  var changes = List.filled(key_size * 16, u64(0))
+  var copies = List.filled(8 * stride(key_size), u8(0))
   for _ in 0..samples {
-    var key = rng.bytes(key_size)
-    before = hash(key)
-    for input_bit in 0..key_size * 8 {
-      mask = u8(1) << (input_bit % 8)
-      key[input_bit / 8] ^= mask
-      after = hash(key)
-      key[input_bit / 8] ^= mask
-      count_ones(edit flips[input_bit], low: before.low ^ after.low, high: before.high ^ after.high)
-    }
+    find_changes(rng.bytes(key_size), edit copies, edit changes, hash)
+    tally.add(edit changes)
   }
 
-  judge(flips, samples, bits, bias_limit)
+  judge(tally.counts(), samples, bits, bias_limit)
+}
+
+// A copy of a key has at least one spare byte after it, and starts a new cache line.
+inline fn stride(key_size: Size) -> Int { (key_size | 63) + 1 }
+
+// For each bit of a key, finds the output bits that flip with it, as a low word and a high word.
+//
+// A processor stalls if it loads a word just after one of its bytes was stored. So each bit of a
+// byte has its own copy of the key, which is edited seven hashes before it's needed.
+fn find_changes(key: [u8], edit copies: [u8], edit changes: [u64], hash: fn([u8]) -> Hash128) {
+  require key.size > 0, copies.size == 8 * stride(key.size), changes.size == key.size * 16
+
+  for bit in 0..8 {
+    edit flipped = copies.chunk(bit, stride(key.size))
+    flipped[..key.size].copy_from(key)
+    flipped[0] ^= u8(1) << bit
+  }
+
+  before = hash(key)
+  for at, byte in key {
+    edit found = changes.chunk(at, 16)
+    two_bytes = key.le16(at) else u16(byte)
+    for bit in 0..8 {
+      edit flipped = copies.chunk(bit, stride(key.size))
+      after = hash(flipped[..key.size])
+      found[2 * bit] = before.low ^ after.low
+      found[2 * bit + 1] = before.high ^ after.high
+
+      // One store puts this byte back, and flips the next one.
+      flipped.store_le16(at, two_bytes ^ (u16(0x100) << bit))
+    }
+  }
 }
 
 // Returns a bias that a perfect hash is very unlikely to pass by chance, which makes it a sensible
@@ -101,13 +129,6 @@ pub fn chance_bias(key_size: Count, samples: Count = 10_000) -> BiasLimit {
   pairs_of_keys = F64(2.0).pow(8.0 * F64(key_size) - 1.0)
   deviation = (1.0 / F64(samples) + 1.0 / pairs_of_keys).sqrt()
   BiasLimit.of(min(6.0 * deviation, 1.0)) else panic("a square root isn't negative")
-}
-
-fn count_ones(edit counts: [Size; 128], low: u64, high: u64) {
-  for bit in 0..64 {
-    counts[bit] += Int((low >> bit) & 1)
-    counts[64 + bit] += Int((high >> bit) & 1)
-  }
 }
 
 fn judge(

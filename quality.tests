@@ -49,6 +49,57 @@ test "flips are counted under the right input and output bits" {
   }
 }
 
+// Flips one bit at a time, and adds one to each count that it should.
+fn plain_flips(
+  key_size: Count,
+  samples: Count,
+  sample_seed: u64,
+  hash: fn([u8]) -> Hash128,
+) -> List<[Size; 128]> {
+  var rng = random.new(sample_seed), flips = List.filled(key_size * 8, [Size(0); 128])
+  for _ in 0..samples {
+    var key = rng.bytes(key_size)
+    before = hash(key)
+    for input_bit in 0..key_size * 8 {
+      key[input_bit / 8] ^= u8(1) << (input_bit % 8)
+      after = hash(key)
+      key[input_bit / 8] ^= u8(1) << (input_bit % 8)
+      for bit in 0..128 {
+        if has_bit(before, bit) != has_bit(after, bit) { flips[input_bit][bit] += 1 }
+      }
+    }
+  }
+
+  flips
+}
+
+fn expect_plain_flips(key_size: Count, samples: Count, sample_seed: u64) {
+  var hashed = List<List<u8>>(), plainly_hashed = List<List<u8>>()
+  report = avalanche(key_size, 0.5, samples, sample_seed: sample_seed, key => {
+    hashed.push(key.list())
+    good(key)
+  })
+
+  expect report.flips == plain_flips(key_size, samples, sample_seed, key => {
+    plainly_hashed.push(key.list())
+    good(key)
+  })
+
+  expect hashed == plainly_hashed
+}
+
+test "the flips and the keys that are hashed agree with the plain version" (
+  a: u8,
+  b: u8,
+  seed: u64,
+) {
+  expect_plain_flips(1 + Int(a) % 9, 1 + Int(b) % 9, seed)
+}
+
+test "so do those of keys that end at or beside the edge of a cache line" {
+  expect_plain_flips(each(63, 64, 65, 128, 300), 3, 1)
+}
+
 test "a bias that equals the limit doesn't pass it, on either side of a half" {
   var row = [Size(50); 128]
   (row[0], row[1], row[2], row[3]) = (55, 45, 56, 44)
