@@ -27,14 +27,14 @@ Hash128 is Shown {
 }
 
 // Returns the 64-bit hash of some bytes or text. Each seed gives an unrelated hash function.
-pub fn hash64(bytes: [u8], seed: u64 = 0) -> u64 {
+pub inline fn hash64(bytes: [u8], seed: u64 = 0) -> u64 {
   claim never allocates
 
   mix_all(bytes, seed).low(u64(bytes.size))
 }
 
 // Returns the 128-bit hash of some bytes or text. It costs one multiplication more than `hash64`.
-pub fn hash128(bytes: [u8], seed: u64 = 0) -> Hash128 {
+pub inline fn hash128(bytes: [u8], seed: u64 = 0) -> Hash128 {
   claim never allocates
 
   finish128(mix_all(bytes, seed), u64(bytes.size))

@@ -10,7 +10,10 @@ fn expect_plain_hash(bytes: [u8], seed: u64) {
 test "every size up to three blocks agrees with the plain version" {
   var rng = random.new(1)
   bytes = rng.bytes(800)
-  for size in 0..=bytes.size { expect_plain_hash(bytes[..size], rng.next()) }
+  for size in 0..=bytes.size {
+    expect_plain_hash(bytes[..size], rng.next())
+    expect_plain_hash(bytes[..size], 0)
+  }
 }
 
 test "any bytes and seed agree with the plain version" (bytes: List<u8>, repeats: u8, seed: u64) {

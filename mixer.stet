@@ -30,23 +30,33 @@ inline fn Mixer.mix_16_bytes(self, bytes: [u8], at: Int) -> Mixer {
   @mix(bytes.load_le64(at), bytes.load_le64(at + 8))
 }
 
+// Most callers leave the seed at 0, so the first mix of their short keys is done at build time.
+const table_size = 257
+const left_starts = unseeded_starts(left_salt)
+const right_starts = unseeded_starts(right_salt)
+
+fn unseeded_starts(salt: Mixer) -> [Mixer; table_size] {
+  var starts = [salt; table_size]
+  for size in 0..table_size { starts[size] = salt.mix(0, u64(size)) }
+  starts
+}
+
+inline fn Mixer.start(self, unseeded: [Mixer; table_size], seed: u64, total_size: u64) -> Mixer {
+  if seed == 0 and total_size < table_size { return unseeded[Int(total_size)] }
+  @mix(seed, total_size)
+}
+
 // Mixes the end of an input that has `total_size` bytes in all. A short key is all tail.
 //
 // Loads overlap instead of padding the input. That's safe because the size is mixed in first.
 pub inline fn mix_tail(tail: [u8], total_size: u64, seed: u64) -> Mixer {
-  start = left_salt.mix(seed, total_size)
+  start = left_salt.start(left_starts, seed, total_size)
   size = tail.size
   if size > 32 {
-    return mix_in_two_chains(tail, start, right_salt.mix(seed, total_size))
+    return mix_in_two_chains(tail, start, right_salt.start(right_starts, seed, total_size))
   }
 
-  if size > 16 {
-    return start.mix_16_bytes(tail, 0).mix_16_bytes(tail, size - 16)
-  }
-
-  if size >= 8 {
-    return start.mix(tail.load_le64(0), tail.load_le64(size - 8))
-  }
+  if size >= 8 { return mix_in_one_chain(tail, start) }
 
   if size >= 4 {
     return start.mix(tail.load_le32(0), tail.load_le32(size - 4))
@@ -54,6 +64,23 @@ pub inline fn mix_tail(tail: [u8], total_size: u64, seed: u64) -> Mixer {
 
   if size == 0 { return start.mix(0, 0) }
   start.mix(u64(tail[0]) | (u64(tail[size / 2]) << 8), tail[size - 1])
+}
+
+// Up to 16 bytes take one mix, and more take two. Keys often fall on either side in no set order,
+// and a branch that's guessed wrong costs far more than a mix that's thrown away. So every `if`
+// here only chooses between numbers.
+inline fn mix_in_one_chain(bytes: [u8], start: Mixer) -> Mixer {
+  require 8 <= bytes.size <= 32
+
+  needs_two = bytes.size > 16
+  first = start.mix(bytes.load_le64(0), bytes.load_le64(if needs_two { 8 } else { 0 }))
+  before_last = Mixer {
+    x: if needs_two { first.x } else { start.x },
+    y: if needs_two { first.y } else { start.y },
+  }
+
+  last = if needs_two { bytes.size - 16 } else { 0 }
+  before_last.mix(bytes.load_le64(last), bytes.load_le64(bytes.size - 8))
 }
 
 // Neither chain waits for the other's multiplications, so the processor runs them side by side.
