@@ -175,7 +175,7 @@ inline fn mix_all(bytes: [u8], seed: u64) -> Mixer {
   mixer.mix_tail(bytes, u64(bytes.size), seed)
 }
 
-fn mix_long(bytes: [u8], seed: u64) -> Mixer {
+simd fn mix_long(bytes: [u8], seed: u64) -> Mixer {
   require bytes.size > block_size
 
   tail_start = body_size(bytes.size)

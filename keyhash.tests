@@ -16,6 +16,11 @@ test "every size up to three blocks agrees with the plain version" {
   }
 }
 
+test "so do the sizes where long input changes to another loop" {
+  var rng = random.new(4)
+  expect_plain_hash(rng.bytes(each(16_384, 16_640, 16_641)), rng.next())
+}
+
 test "any bytes and seed agree with the plain version" (bytes: List<u8>, repeats: u8, seed: u64) {
   expect_plain_hash(bytes, seed)
   expect_plain_hash(bytes.repeat(repeats % 32), seed)

@@ -7,7 +7,7 @@
 // - Each input word goes into two lanes. A difference that later input cancels in one of them
 //   moves on to another, so a collision takes at least two lucky products, and not just one.
 //
-// Every constant and every step here is part of the hash's definition.
+// Apart from the two constants about speed, everything here is part of the hash's definition.
 
 import splitmix
 import ./mixer { Mixer }
@@ -25,6 +25,13 @@ const partner_distance = 4
 // The last stripe needs three rounds to be multiplied twice in both of its lanes. One is spare.
 const blank_rounds = 4
 
+// AVX-512 starts and finishes sooner than AVX2, but is a tenth slower for each block in between.
+const most_for_wide_vectors = 16_384
+
+// How far ahead input is fetched from memory. Near the end of a slice that's whatever follows it,
+// which is often the next record or piece.
+const prefetch_distance = 4096
+
 // The first 64 fractional bits of the square roots of 29 and 31.
 const seed_salt = Mixer { x: 0x629a_292a_367c_d507, y: 0x9159_015a_3070_dd17 }
 const front_salts = salts(after: 0)
@@ -41,10 +48,20 @@ pub type Lanes { front: [u64; lane_count], back: [u64; lane_count] }
 
 pub inline fn Lanes.new(seed: u64) -> Lanes {
   start = seed_salt.mix(seed, 0)
-  var lanes = Lanes { front: front_salts, back: back_salts }
-  for lane in 0..lane_count {
-    lanes.front[lane] +%= start.x
-    lanes.back[lane] ^= start.y
+  var lanes = Lanes { front: [0; lane_count], back: [0; lane_count] }
+
+  // Arrays of 64 bytes are what gives a simd caller a version for AVX-512.
+  var fronts = [u64(0); 8], backs = [u64(0); 8]
+  for first in 0..lane_count by 8 {
+    for k in 0..8 {
+      fronts[k] = front_salts[first + k] +% start.x
+      backs[k] = back_salts[first + k] ^ start.y
+    }
+
+    for k in 0..8 {
+      lanes.front[first + k] = fronts[k]
+      lanes.back[first + k] = backs[k]
+    }
   }
 
   lanes
@@ -106,6 +123,7 @@ inline fn Lanes.after_blocks(self, blocks: [u8]) -> Lanes {
   for at in 0..blocks.size by block_size {
     invariant lanes == @after(blocks, at / block_size)
 
+    for line in 0..4 { blocks.prefetch(at + prefetch_distance + 64 * line) }
     lanes = lanes.after_block(blocks[at..at + block_size])
   }
 
@@ -133,11 +151,14 @@ pub inline fn Lanes.merged(self) -> Mixer {
 }
 
 // Runs a whole input's blocks through new lanes, which never have to leave the vector registers.
-pub simd fn mix_blocks(blocks: [u8], seed: u64) -> Mixer {
+pub inline fn mix_blocks(blocks: [u8], seed: u64) -> Mixer {
   require blocks.size % block_size == 0
   claim result == Lanes.new(seed).after(blocks, blocks.size / block_size).merged()
 
-  Lanes.new(seed).after_blocks(blocks).merged()
+  var lanes = Lanes.new(seed)
+  if blocks.size <= most_for_wide_vectors { return lanes.after_blocks(blocks).merged() }
+  lanes.add_blocks(blocks)
+  lanes.merged()
 }
 
 // A stream keeps its lanes in memory between pieces, and uses these two instead.
