@@ -94,9 +94,42 @@ test "three pieces that end at or beside the edges of blocks" {
   }
 }
 
+test "lines give the plain hash, however they fall into batches" (sizes: List<u8>, seed: u64) {
+  var rng = random.new(seed), hasher = Hasher(seed), whole = List<u8>()
+  for size in sizes.repeat(3).first_items(40) {
+    piece = rng.bytes(size)
+    hasher.add(piece)
+    whole.extend(piece)
+    expect_hash_of(hasher, whole, seed)
+  }
+
+  expect_plain_hash(whole, seed)
+}
+
+test "a piece of each kind, when the buffer is at or beside the edge of a batch" {
+  var rng = random.new(5), hasher = Hasher(), whole = List<u8>()
+  for size in [256, 256, 256, each(0, 1, 255, 256), each(0, 1, 31, 32, 256, 257, 512), 33, 300] {
+    piece = rng.bytes(size)
+    hasher.add(piece)
+    whole.extend(piece)
+    expect_hash_of(hasher, whole, 0)
+  }
+}
+
+test "pieces of every short size" {
+  var rng = random.new(6), hasher = Hasher(seed: 1), at = 0
+  bytes = rng.bytes(301 * 150)
+  for size in 0..=300 {
+    hasher.add(bytes[at..at + size])
+    at += size
+  }
+
+  expect_hash_of(hasher, bytes, 1)
+}
+
 test "one byte at a time" {
   var rng = random.new(3), hasher = Hasher()
-  bytes = rng.bytes(800)
+  bytes = rng.bytes(2100)
   for at, byte in bytes {
     hasher.add([byte])
     expect_hash_of(hasher, bytes[..at + 1], 0)

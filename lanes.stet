@@ -30,7 +30,7 @@ const most_for_wide_vectors = 16_384
 
 // How far ahead input is fetched from memory. Near the end of a slice that's whatever follows it,
 // which is often the next record or piece.
-const prefetch_distance = 4096
+pub const prefetch_distance = 4096
 
 // The first 64 fractional bits of the square roots of 29 and 31.
 const seed_salt = Mixer { x: 0x629a_292a_367c_d507, y: 0x9159_015a_3070_dd17 }
@@ -43,25 +43,27 @@ fn salts(after: u8) -> [u64; lane_count] {
   words
 }
 
+pub spec fn blocks_before_tail(size: Int) -> Int {
+  if size <= 0 { 0 } else { (size - 1) / block_size }
+}
+
+// How many of an input's bytes go through the lanes: every block that has more input after it.
+pub inline fn body_size(size: Int) -> Int {
+  require size > 0
+  claim result == blocks_before_tail(size) * block_size
+
+  (size - 1) & ~(block_size - 1)
+}
+
 // A round multiplies each lane's front word, and then the two change places.
 pub type Lanes { front: [u64; lane_count], back: [u64; lane_count] }
 
 pub inline fn Lanes.new(seed: u64) -> Lanes {
   start = seed_salt.mix(seed, 0)
   var lanes = Lanes { front: [0; lane_count], back: [0; lane_count] }
-
-  // Arrays of 64 bytes are what gives a simd caller a version for AVX-512.
-  var fronts = [u64(0); 8], backs = [u64(0); 8]
-  for first in 0..lane_count by 8 {
-    for k in 0..8 {
-      fronts[k] = front_salts[first + k] +% start.x
-      backs[k] = back_salts[first + k] ^ start.y
-    }
-
-    for k in 0..8 {
-      lanes.front[first + k] = fronts[k]
-      lanes.back[first + k] = backs[k]
-    }
+  for lane in 0..lane_count {
+    lanes.front[lane] = front_salts[lane] +% start.x
+    lanes.back[lane] = back_salts[lane] ^ start.y
   }
 
   lanes
@@ -150,13 +152,23 @@ pub inline fn Lanes.merged(self) -> Mixer {
   sum
 }
 
+// Changes nothing, but working on an array of 64 bytes gives a simd caller a version for AVX-512.
+inline fn Lanes.widened(self) -> Lanes {
+  claim result == self
+
+  var lanes = self, row = [u64(0); 8]
+  for k in 0..8 { row[k] = @front[k] }
+  for k in 0..8 { lanes.front[k] = row[k] }
+  lanes
+}
+
 // Runs a whole input's blocks through new lanes, which never have to leave the vector registers.
 pub inline fn mix_blocks(blocks: [u8], seed: u64) -> Mixer {
   require blocks.size % block_size == 0
   claim result == Lanes.new(seed).after(blocks, blocks.size / block_size).merged()
 
   var lanes = Lanes.new(seed)
-  if blocks.size <= most_for_wide_vectors { return lanes.after_blocks(blocks).merged() }
+  if blocks.size <= most_for_wide_vectors { return lanes.widened().after_blocks(blocks).merged() }
   lanes.add_blocks(blocks)
   lanes.merged()
 }
@@ -169,8 +181,9 @@ pub simd fn Lanes.add_blocks(edit self, blocks: [u8]) {
   self = @after_blocks(blocks)
 }
 
-pub simd fn Lanes.finish(self) -> Mixer {
-  claim result == @merged()
+pub simd fn Lanes.finish(self, blocks: [u8]) -> Mixer {
+  require blocks.size % block_size == 0
+  claim result == @after(blocks, blocks.size / block_size).merged()
 
-  @merged()
+  @after_blocks(blocks).merged()
 }
