@@ -98,9 +98,12 @@ pub inline fn Hasher.add(edit self, field: Field) {
   claim @fed() == (old self).fed() + field.encoded() and @seed() == (old self).seed()
   claim never allocates
 
-  @stream.add([field.tag()])
-  @stream.add(field.word().le_bytes())
-  if field is :text(_) | :bytes(_) { @stream.add(field.contents()) }
+  // Each arm is compiled for its own case, so a field with no contents is only two stores.
+  match field {
+    :text(text) => @stream.add_field(field.tag(), field.word(), text)
+    :bytes(bytes) => @stream.add_field(field.tag(), field.word(), bytes)
+    else => @stream.add_field(field.tag(), field.word(), [])
+  }
 }
 
 // Adds each of the fields in turn.
@@ -116,7 +119,7 @@ pub inline fn Hasher.add_all(edit self, fields: [Field]) {
 }
 
 // Returns the 64-bit hash of the fields so far. More can be added afterward.
-pub fn Hasher.hash64(self) -> u64 {
+pub inline fn Hasher.hash64(self) -> u64 {
   claim every bytes: [u8] {
     if bytes == @fed() { result == keyhash.hash64(bytes, @seed()) }
   }
@@ -127,7 +130,7 @@ pub fn Hasher.hash64(self) -> u64 {
 }
 
 // Returns the 128-bit hash of the fields so far. More can be added afterward.
-pub fn Hasher.hash128(self) -> Hash128 {
+pub inline fn Hasher.hash128(self) -> Hash128 {
   claim every bytes: [u8] {
     if bytes == @fed() { result == keyhash.hash128(bytes, @seed()) }
   }

@@ -1,4 +1,6 @@
 import codec
+import random
+import ./tests/plain
 
 test "each type of field is fed as the documented bytes" {
   key: List<Field> = [
@@ -76,4 +78,47 @@ test "adding fields one at a time gives the list's hash" (rows: List<(Int, Text)
 
   expect hasher.hash128() == hash128(all, seed)
   expect hasher.hash64() == hash64(all, seed)
+}
+
+// Draws a field, and writes out the bytes that it should be fed as.
+fn any_field(edit rng: random.Rng, edit bytes: List<u8>, text: Str) -> Field {
+  number = rng.next()
+  size = rng.below(if rng.chance(0.8) { 40 } else { text.size })
+  tag = rng.below(7)
+  bytes.push(u8(tag))
+  bytes.put_le64([0, number % 2, number, number, 0x4004 << 48, u64(size), u64(size)][tag])
+  if tag >= 5 { bytes.extend(text.last_bytes(size)) }
+  match tag {
+    0 => :absent
+    1 => :bool(number % 2 == 1)
+    2 => :int(Int.wrap(number))
+    3 => :unsigned(number)
+    4 => :float(2.5)
+    5 => :text(text.last_bytes(size))
+    else => :bytes(text.last_bytes(size))
+  }
+}
+
+test "any fields give the plain hash of their bytes" (count: u8, seed: u64) {
+  text = List.filled_by(200, i => "{i},").join("")
+  var rng = random.new(seed), hasher = Hasher(seed), all = List<Field>(), bytes = List<u8>()
+  for _ in 0..count % 64 {
+    field = any_field(edit rng, edit bytes, text)
+    hasher.add(field)
+    all.push(field)
+    expect hasher.hash64() == keyhash.hash64(bytes, seed)
+  }
+
+  (high, low) = plain.hash(bytes, seed)
+  expect hasher.hash128() == Hash128 { high, low } and hash128(all, seed) == Hash128 { high, low }
+}
+
+test "a field that ends at or beside the end of the first block" {
+  for size in 215..=260 {
+    first = List.filled_by(size, i => u8(i % 251))
+    for second in ["", "abcde"] {
+      bytes = concat([[6], u64(size).le_bytes(), first, [5], u64(second.size).le_bytes(), second])
+      expect hash128([:bytes(first), :text(second)]) == keyhash.hash128(bytes)
+    }
+  }
 }

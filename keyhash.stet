@@ -13,9 +13,10 @@ pub module
 
 must not panic
 
+import ./copying { short_room }
 import ./lanes { block_size, body_size }
 import ./mixer { Mixer }
-import ./stream { Stream }
+import ./stream { Stream, header_size }
 
 // `low` is the 64-bit hash of the same bytes and seed.
 pub data Hash128 { high: u64, low: u64 }
@@ -44,12 +45,13 @@ pub inline fn hash128(bytes: [u8], seed: u64 = 0) -> Hash128 {
 // Hashes input that arrives in pieces, and gives the hash that the whole input would have had. A
 // copy carries on by itself, so keys that share a prefix can share the work of hashing it.
 pub type Hasher {
+  // The input, for as long as it fits in one block. After that the block just counts as full. It's
+  // the first field so that it starts a cache line, which makes it quicker to clear.
+  short: [u8; block_size + short_room] = [0; block_size + short_room],
+  short_size: Int = 0,
   pub readonly seed: u64,
   // All the input so far. Only proofs have it.
   pub readonly fed: ProofOnly<List<u8>> = proof_only([]),
-  // The input, for as long as it fits in one block. After that the block just counts as full.
-  short: [u8; block_size] = [0; block_size],
-  short_size: Int = 0,
   // There's none until the input outgrows a block, so a short key doesn't pay to set it up.
   long: Stream? = none,
 } where 0 <= short_size <= block_size
@@ -66,24 +68,46 @@ pub inline fn Hasher.add(edit self, piece: [u8]) {
   claim @fed == old @fed + piece and @seed == old @seed
   claim never allocates
 
+  at = @short_size
   if edit @long is some(long) {
     long.add(piece)
-  } else if piece.size > block_size - @short_size {
-    @outgrow_block(piece)
+  } else if piece.size <= block_size - at {
+    @short[at..at + piece.size].copy_from(piece)
+    @short_size = at + piece.size
   } else {
-    @short[@short_size..@short_size + piece.size].copy_from(piece)
-    @short_size += piece.size
+    start_stream(edit @long, @seed, @short[..at], piece)
+    @short_size = block_size
   }
 
   @fed = proof_only(@fed + piece)
 }
 
-fn Hasher.outgrow_block(edit self, piece: [u8]) {
-  @long = Stream(@seed)
-  edit long = @long else never
-  long.add(@short[..@short_size])
-  long.add(piece)
-  @short_size = block_size
+// Adds a byte, a little-endian word and some contents, which is how a field is fed.
+internal inline fn Hasher.add_field(edit self, tag: u8, word: u64, contents: [u8]) {
+  at = @short_size
+  if contents.size <= block_size - header_size - at {
+    @short[at] = tag
+    @short.store_le64(at + 1, word)
+    copying.copy_short(edit @short[at + header_size..], contents)
+    @short_size = at + header_size + contents.size
+  } else {
+    if @long is none { start_stream(edit @long, @seed, @short[..at], []) }
+    edit long = @long else never
+    long.add_field(tag, word, contents)
+    @short_size = block_size
+  }
+
+  @fed = proof_only(@fed + ([tag] + word.le_bytes()[..] + contents))
+}
+
+// This isn't a method, so that a caller can keep the hasher's other fields in registers.
+simd fn start_stream(edit long: Stream?, seed: u64, short: [u8], piece: [u8]) {
+  claim long is not none
+
+  long = Stream(seed)
+  edit started = long else never
+  started.add(short)
+  started.add(piece)
 }
 
 // Returns the 64-bit hash of the input so far. More can be added afterward.
@@ -95,7 +119,7 @@ pub inline fn Hasher.hash64(self) -> u64 {
   claim never allocates
 
   if @long is some(long) { return long.mixed().low(long.size()) }
-  hash64(@short[..@short_size], @seed)
+  @mixed_short().low(u64(@short_size))
 }
 
 // Returns the 128-bit hash of the input so far. More can be added afterward.
@@ -107,7 +131,15 @@ pub inline fn Hasher.hash128(self) -> Hash128 {
   claim never allocates
 
   if @long is some(long) { return finish128(long.mixed(), long.size()) }
-  hash128(@short[..@short_size], @seed)
+  finish128(@mixed_short(), u64(@short_size))
+}
+
+// The two calls are the same, but the first is compiled without the spare mix that 8 to 16 bytes
+// otherwise get. Bytes that have just been stored are slow to load, so here it isn't hidden.
+inline fn Hasher.mixed_short(self) -> Mixer {
+  key = @short[..@short_size]
+  if key.size <= 16 { return mixer.mix_tail(key, u64(key.size), @seed) }
+  mixer.mix_tail(key, u64(key.size), @seed)
 }
 
 inline fn finish128(mixed: Mixer, size: u64) -> Hash128 {

@@ -3,10 +3,14 @@
 // Whether a short piece completes a block is as good as random, and a processor pays dearly for
 // each wrong guess. So short pieces are gathered, and reach the lanes several blocks at a time.
 
-import ./lanes { Lanes, block_size, blocks_before_tail, body_size }
+import ./copying
+import ./lanes { Lanes, block_size, body_size }
 import ./mixer { Mixer }
 
 const batch_size = 4 * block_size
+
+// A field starts with a byte and a word.
+pub const header_size = 9
 
 pub type Stream {
   pub readonly seed: u64,
@@ -35,13 +39,20 @@ pub inline fn Stream.add(edit self, piece: [u8]) {
   @keep(end)
 }
 
+pub fn Stream.add_field(edit self, tag: u8, word: u64, contents: [u8]) {
+  @buffer[@buffered] = tag
+  @buffer.store_le64(@buffered + 1, word)
+  @keep(@buffered + header_size)
+  if contents.size > 0 { @add(contents) }
+}
+
 simd fn Stream.add_medium(edit self, piece: [u8]) {
   require 32 <= piece.size <= block_size
 
   // Short pieces are often the lines of one large text.
   for line in 0..2 { piece.prefetch(lanes.prefetch_distance + 64 * line) }
   end = @buffered + piece.size
-  copy_medium(edit @buffer[@buffered..end], piece)
+  copying.copy_medium(edit @buffer[@buffered..end], piece)
   @keep(end)
 }
 
@@ -84,14 +95,4 @@ pub fn Stream.mixed(self) -> Mixer {
   tail_start = if @buffered > 0 { body_size(@buffered) } else { 0 }
   body = @lanes.finish(@buffer[..tail_start])
   mixer.mix_tail(@buffer[tail_start..@buffered], @size(), @seed).mix(body.x, body.y)
-}
-
-// Always makes eight moves, since repeating the last one is quicker than a branch on the size.
-inline fn copy_medium(edit to: [u8], from: [u8]) {
-  require 32 <= from.size <= block_size, to.size == from.size
-
-  for chunk in 0..8 {
-    at = min(32 * chunk, from.size - 32)
-    to[at..at + 32].copy_from(from[at..at + 32])
-  }
 }
