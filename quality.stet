@@ -12,6 +12,8 @@ pub module
 
 import random
 import ./keyhash { Hash128 }
+import ./pairs { Hashes }
+import ./repeats
 import ./tally { Tally }
 
 // How many of a hash's low bits a check looks at. With 64, it measures `hash64`.
@@ -199,9 +201,6 @@ Collisions is Shown {
   }
 }
 
-// The keys so far that have one hash.
-data Bucket { first_position: Int, size: Int }
-
 // Counts the pairs of different keys whose hashes agree in their low `bits` bits. A few million
 // keys should have none at 64 bits, so to learn more, pass the width of your table's index.
 pub fn collisions<K: Key + Copy>(
@@ -209,26 +208,57 @@ pub fn collisions<K: Key + Copy>(
   bits: Width = 64,
   hash: fn(K) -> Hash128,
 ) -> Collisions {
-  var seen = Set<K>(), buckets = Map<(u64, u64), Bucket>()
-  var colliding_pairs = 0, example: (Int, Int)? = none
+  collisions_in_groups(keys, bits, group_size: 16_384, hash)
+}
+
+// The report is the same for any group size. Tests pass a small one.
+fn collisions_in_groups<K: Key + Copy>(
+  keys: [K],
+  bits: Width,
+  group_size: Count,
+  hash: fn(K) -> Hash128,
+) -> Collisions {
+  // Repeats are found by the keys themselves, since the hash that's on trial can't be relied on.
+  is_first = repeats.find_firsts(keys, part_count: if keys.size / 4 > group_size { 3 } else { 1 })
+  distinct_keys = is_first.count(flag => flag)
+
+  // `hash` may have effects, so it's called once for each distinct key, in order, on this core.
+  var lows = List<u64>(), highs = List<u64>()
+  lows.reserve_exact(distinct_keys)
+  if bits > 64 { highs.reserve_exact(distinct_keys) }
   for position, key in keys {
-    if not seen.add(key) { continue }
-    empty = Bucket { first_position: position, size: 0 }
-    edit bucket = buckets.get_or_insert(low_bits(hash(key), bits), empty)
-    if bucket.size > 0 and example is none { example = (bucket.first_position, position) }
-    colliding_pairs += bucket.size
-    bucket.size += 1
+    if not is_first[position] { continue }
+    (high, low) = low_bits(hash(key), bits)
+    lows.push(low)
+    if bits > 64 { highs.push(high) }
   }
 
-  all_pairs = if seen.size < 2 { 0.0 } else { F64(seen.size) * F64(seen.size - 1) / 2.0 }
+  found = Hashes { lows, highs }.pairs(group_size)
+  all_pairs = if distinct_keys < 2 {
+    0.0
+  } else {
+    F64(distinct_keys) * F64(distinct_keys - 1) / 2.0
+  }
+
   Collisions {
     bits,
-    distinct_keys: seen.size,
-    repeated_keys: keys.size - seen.size,
-    colliding_pairs,
+    distinct_keys,
+    repeated_keys: keys.size - distinct_keys,
+    colliding_pairs: found.count,
     expected_pairs: all_pairs / F64(2.0).powi(bits),
-    example,
+    example: found.first.map(((a, b)) => (position_of(is_first, a), position_of(is_first, b))),
   }
+}
+
+// Where the distinct key with this index is among all the keys.
+fn position_of(is_first: [Bool], index: Int) -> Int {
+  var passed = 0
+  for position, flag in is_first {
+    passed += Int(flag)
+    if passed > index { return position }
+  }
+
+  panic("every hash came from a distinct key")
 }
 
 // Returns the high and low words, with all but the lowest `bits` bits cleared.

@@ -176,3 +176,59 @@ test "collisions agree with comparing every pair of keys" (keys: List<u8>, bits:
   expect report.colliding_pairs == pairs.size and report.example == pairs.first()
   expect report.distinct_keys == firsts.size and report.repeated_keys == keys.size - firsts.size
 }
+
+// One pass, with one Set of keys and one Map of hashes.
+fn plain_collisions<K: Key + Copy>(keys: [K], bits: Width, hash: fn(K) -> Hash128) -> Collisions {
+  var seen = Set<K>(), buckets = Map<List<Bool>, List<Int>>()
+  var colliding_pairs = 0, example: (Int, Int)? = none
+  for position, key in keys {
+    if not seen.add(key) { continue }
+    whole = hash(key)
+    edit bucket = buckets.get_or_insert(List.filled_by(bits, bit => has_bit(whole, bit)), [])
+    if example is none and bucket.first() is some(earlier) { example = (earlier, position) }
+    colliding_pairs += bucket.size
+    bucket.push(position)
+  }
+
+  Collisions {
+    bits,
+    distinct_keys: seen.size,
+    repeated_keys: keys.size - seen.size,
+    colliding_pairs,
+    expected_pairs: F64(seen.size * (seen.size - 1) / 2) / F64(2.0).powi(bits),
+    example,
+  }
+}
+
+// It keeps a few bits of each word, so that keys collide at any width.
+fn poor(key: [u8]) -> Hash128 {
+  hash = good(key)
+  Hash128 { high: hash.high & 0x8000_0000_0000_0003, low: hash.low & 0x8000_0000_0001_0007 }
+}
+
+type GroupSize = Int where 1 <= it <= 20
+
+test "any groups give the plain report" (numbers: List<u8>, bits: Width, group_size: GroupSize) {
+  keys = numbers.map(number => "key {number}")
+  expect collisions_in_groups(keys, bits, group_size, key => poor(key))
+    == plain_collisions(keys, bits, key => poor(key))
+}
+
+test "so do thousands of addresses, in more groups than are allowed" {
+  var rng = random.new(1)
+  keys = List.filled_by(2500, _ => "user-{rng.below(4000)}@example.com")
+  bits = each(1, 12, 64, 65, 128)
+  expect collisions_in_groups(keys, bits, each(1, 100), key => poor(key))
+    == plain_collisions(keys, bits, key => poor(key))
+}
+
+test "a hash that keeps state sees each distinct key once, in order" (keys: List<u8>, seed: u64) {
+  var hashed = List<u8>(), rng = random.new(seed), plain_rng = random.new(seed)
+  report = collisions_in_groups(keys, 4, group_size: 1, key => {
+    hashed.push(key)
+    Hash128 { high: 0, low: rng.next() }
+  })
+
+  expect report == plain_collisions(keys, 4, _ => Hash128 { high: 0, low: plain_rng.next() })
+  expect hashed == Set.of(keys).keys()
+}

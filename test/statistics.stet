@@ -55,7 +55,21 @@ fn with_two_bits(size: Size, first: Int, second: Int) -> List<u8> {
   key
 }
 
+// Tests run parallel loops in order, so this has several cores count a known number of collisions.
+fn check_known_collisions() {
+  keys = List.filled_by(1_000_000, i => i % 900_000)
+  for bits in [40, 128] {
+    report = quality.collisions(keys, bits, key => Hash128 { high: 1, low: u64(key % 300_000) })
+    if (report.colliding_pairs, report.repeated_keys) != (900_000, 100_000)
+        or report.example != (0, 300_000) {
+      fail Uneven { what: "three keys for each hash: {report}" }
+    }
+  }
+}
+
 fn main() {
+  check_known_collisions()
+
   // These sizes are at the edges of each path.
   for size in [1, 2, 3, 4, 7, 8, 16, 17, 32, 33, 65, 256, 257, 513] {
     samples = if size <= 33 { 10_000 } else { 1000 }
