@@ -10,6 +10,7 @@ pub const short_room = 16
 // is left as junk.
 pub inline fn copy_short(edit to: [u8], from: [u8]) {
   require to.size >= from.size, to.size >= short_room
+  claim to[..from.size] == from
 
   if from.size < 4 or from.size > 32 { return to[..from.size].copy_from(from) }
 
@@ -34,6 +35,7 @@ inline fn move_4(edit to: [u8], from: [u8], at: Int) {
 
 pub inline fn copy_medium(edit to: [u8], from: [u8]) {
   require 32 <= from.size <= 256, to.size == from.size
+  claim to == from
 
   for chunk in 0..8 {
     at = min(32 * chunk, from.size - 32)

@@ -14,7 +14,7 @@ pub module
 must not panic
 
 import ./copying { short_room }
-import ./lanes { block_size, body_size }
+import ./lanes { Lanes, block_size, body_size }
 import ./mixer { Mixer }
 import ./stream { Stream, header_size }
 
@@ -55,6 +55,11 @@ pub type Hasher {
   // There's none until the input outgrows a block, so a short key doesn't pay to set it up.
   long: Stream? = none,
 } where 0 <= short_size <= block_size
+  claim if @long is some(long) {
+    long.fed == @fed and long.seed == @seed and @fed.size > block_size and @short_size == block_size
+  } else {
+    @short[..@short_size] == @fed
+  }
 
 pub inline fn Hasher.new(seed: u64 = 0) -> Hasher {
   claim result.fed == [] and result.seed == seed
@@ -84,6 +89,8 @@ pub inline fn Hasher.add(edit self, piece: [u8]) {
 
 // Adds a byte, a little-endian word and some contents, which is how a field is fed.
 internal inline fn Hasher.add_field(edit self, tag: u8, word: u64, contents: [u8]) {
+  claim @fed == old @fed + ([tag] + word.le_bytes()[..] + contents) and @seed == old @seed
+
   at = @short_size
   if contents.size <= block_size - header_size - at {
     @short[at] = tag
@@ -153,8 +160,15 @@ inline fn mix_all(bytes: [u8], seed: u64) -> Mixer {
 
 simd fn mix_long(bytes: [u8], seed: u64) -> Mixer {
   require bytes.size > block_size
+  claim result == lanes.long_mix(bytes, seed)
 
   tail_start = body_size(bytes.size)
+  proof lanes.later_bytes_are_ignored(
+    Lanes.new(seed),
+    bytes[..tail_start],
+    bytes,
+    tail_start / block_size,
+  )
   body = lanes.mix_blocks(bytes[..tail_start], seed)
   mixer.mix_tail(bytes[tail_start..], u64(bytes.size), seed).mix(body.x, body.y)
 }

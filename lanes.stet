@@ -152,6 +152,13 @@ pub inline fn Lanes.merged(self) -> Mixer {
   sum
 }
 
+// What an input of more than one block is mixed to, however it arrives.
+pub spec fn long_mix(bytes: [u8], seed: u64) -> Mixer {
+  blocks = blocks_before_tail(bytes.size)
+  body = Lanes.new(seed).after(bytes, blocks).merged()
+  mixer.mix_tail(bytes[blocks * block_size..], u64.wrap(bytes.size), seed).mix(body.x, body.y)
+}
+
 // Changes nothing, but working on an array of 64 bytes gives a simd caller a version for AVX-512.
 inline fn Lanes.widened(self) -> Lanes {
   claim result == self
