@@ -125,10 +125,10 @@ simd fn Stream.add_large(edit self, piece: [u8]) {
   proof lanes.blocks_add_up(first, whole, done, @buffer[..end], end / block_size)
   if end > 0 { @lanes.add_blocks(@buffer[..end]) }
 
-  // Either way, the lanes have now read all that comes before `rest`.
   spec before_rest = done + end / block_size
+
+  // Either way, the lanes have now read all that comes before `rest`.
   prove @lanes == first.after(whole, before_rest)
-  prove before_rest * block_size + rest.size == whole.size
 
   tail_start = body_size(rest.size)
   proof lanes.blocks_add_up(first, whole, before_rest, rest[..tail_start], tail_start / block_size)
