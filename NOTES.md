@@ -16,5 +16,6 @@
 ## Other rules
 - Fields of different types differ even when their values look alike: `:int(1)` isn't `:unsigned(1)`, and `:text("a")` isn't `:bytes("a")`.
 - The avalanche check draws its own random keys, the same ones each time unless the caller changes `sample_seed`. The collision check uses the caller's keys.
+- Both checks call the caller's hash in order, on the caller's own core, so it may keep state or use ports. The collision check calls it once for each distinct key.
 - The collision check counts pairs, so three different keys with one hash count as three.
 - A bias limit is from 0 to 1. NaN is refused, since it would never flag anything.

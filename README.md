@@ -42,20 +42,32 @@ fn main() {
 - A field is `:text`, `:bytes`, `:int`, `:unsigned`, `:float`, `:bool` or `:absent`. For a list inside a key, add its size and then its items.
 - A bias is 0 if an output bit flips in half of the trials, and 1 if it always or never does. A finite sample always shows some, so pick a limit of at least `quality.chance_bias(key_size, samples)`. That's 0.06 for the default 10,000 samples, with keys of four bytes or more.
 
-demo/main.stet is a longer tour, and bench/main.stet times the hash. Build either as in `stet build demo/main.stet -o tmp/demo`.
+demo/main.stet is a longer tour, bench/main.stet times the hash at each size, and bench/load.stet times a data service's work. Build any of them as in `stet build demo/main.stet -o tmp/demo`.
 
 ## How it works
-A key of up to 16 bytes takes three multiplications, or four for 128 bits. Up to 256 bytes go through one or two chains of those (mixer.stet). Longer input runs through 16 independent accumulators in vector registers (lanes.stet). tests/plain.tests defines the same hash in plain code, which is the place to start a port.
+A key of up to 32 bytes takes at most four multiplications, or five for 128 bits, and seed 0 saves one. Up to 256 bytes go through two chains of those (mixer.stet). Longer input runs through 16 independent accumulators in vector registers (lanes.stet). tests/plain.tests defines the same hash in plain code, which is the place to start a port.
 
 | Input, in cache | `hash64` | The standard library's XXH64 |
 |-|-:|-:|
-| 16 bytes | 4 ns | 7 ns |
-| 64 bytes | 8 ns | 13 ns |
-| 256 bytes | 20 ns | 30 ns |
-| 1 KB | 50 ns | 86 ns |
-| 1 MB | 38 GB/s | 16 GB/s |
+| 16 bytes | 5 ns | 6 ns |
+| 64 bytes | 7 ns | 12 ns |
+| 256 bytes | 17 ns | 27 ns |
+| 1 KB | 42 ns | 82 ns |
+| 1 MB | 42 GB/s | 18 GB/s |
 
-Those are from one core of a 2.1 GHz Xeon, with AVX2.
+| From bench/load.stet | Time |
+|-|-:|
+| A table key of 3 to 120 bytes, in no set order | 8 ns |
+| A row of two to six fields, with their types in no set order | 53 ns |
+| A record of 200 bytes to 4 KB, out of 100 MB | 105 ns |
+| A line of 20 to 200 bytes, added to a stream | 8 ns |
+| The avalanche check, for keys of 16 bytes | 7 ms |
+| The avalanche check, for keys of 1 KB | 3.5 s |
+| The collision check, for 10 million email addresses | 0.55 s |
+
+Those are from a 2.1 GHz Xeon with AVX-512, and with AVX2 alone they're up to 15% longer. Only the collision check uses several cores, and on one it takes 1.5 s.
+
+A hasher takes 1.9 KB. The collision check takes about 40 bytes for each key, however long the keys are, and its threads add about 1 MB to a program that calls it.
 
 The 128-bit hash is for telling apart very many ordinary inputs. By design, a pair of inputs that's chosen to suit its structure may still collide for about one seed in 2^64.
 
@@ -69,6 +81,7 @@ The 128-bit hash is for telling apart very many ordinary inputs. By design, a pa
 ## What's only tested
 - The hash's values: against the plain version at every size up to 800 bytes, and against fixed hashes from a separate version in C, up to a stream of 4.3 GB. They've only been run on x86-64.
 - Its quality: the spread of key bits and seed bits on each path, and collisions among counters, names, runs of zeros and keys with two bits set (test/statistics.stet). It hasn't been through SMHasher.
-- The collision report, against comparing every pair of keys.
+- The avalanche report's counts, against adding up one flip at a time.
+- The collision report, against comparing every pair of keys, against a plain single pass, and on several cores against a known answer.
 
-The quality checks allocate, and their counters are checked for overflow at run time.
+The quality checks allocate, and their counters and some of their indexes are checked at run time.
