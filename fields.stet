@@ -52,6 +52,18 @@ pub proof fn only_same_fields_share_bytes(a: [Field], b: [Field]) {
   }
 }
 
+// Equal lists of fields are always fed as the same bytes, even if they hold 0.0 and -0.0, or two
+// different NaNs.
+pub proof fn same_fields_share_bytes(a: [Field], b: [Field]) {
+  require a.size == b.size, every i in 0..a.size { a[i].is_same_as(b[i]) }
+  claim encoded(a) == encoded(b)
+
+  if a.size > 0 {
+    same_field_has_same_bytes(a[0], b[0])
+    same_fields_share_bytes(a[1..], b[1..])
+  }
+}
+
 // Returns the 64-bit hash of a list of fields.
 pub inline fn hash64(fields: [Field], seed: u64 = 0) -> u64 {
   claim every bytes: [u8] {
@@ -172,6 +184,11 @@ inline fn Field.contents(self) -> [u8] {
     :bytes(bytes) => bytes
     :absent | :bool(_) | :int(_) | :unsigned(_) | :float(_) => []
   }
+}
+
+proof fn same_field_has_same_bytes(a: Field, b: Field) {
+  require a.is_same_as(b)
+  claim a.encoded() == b.encoded()
 }
 
 // The bytes say what the first field is, and where it ends.

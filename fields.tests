@@ -67,6 +67,13 @@ test "floats that are equal, or both NaN, are the same field" {
   expect hash128([:float(-1.0)]) != hash128([:float(1.0)])
 }
 
+test "so they are anywhere in a key, short or long" {
+  padding = "a".repeat(each(0, 300))
+  other_nan = F64.from_bits(each(0x7ff0_0000_0000_0001, 0xffff_ffff_ffff_ffff))
+  expect hash128([:text(padding), :float(-0.0), :float(other_nan), :int(1)])
+    == hash128([:text(padding), :float(0.0), :float(0.0 / 0.0), :int(1)])
+}
+
 test "adding fields one at a time gives the list's hash" (rows: List<(Int, Text)>, seed: u64) {
   var hasher = Hasher(seed), all = List<Field>()
   for (number, name) in rows {

@@ -1,5 +1,6 @@
 // Laws about several calls. This file has no "pub module" line, so users can't import it.
 
+import ./fields { Field }
 import ./keyhash
 import ./quality
 
@@ -24,6 +25,16 @@ pub fn division_is_ignored(whole: [u8], sizes: [Size], seed: u64) -> Bool {
 
 pub proof fn low_half_is_hash64(bytes: [u8], seed: u64) {
   claim keyhash.hash128(bytes, seed).low == keyhash.hash64(bytes, seed)
+}
+
+// A row that's stored under one key is found under any key that equals it.
+pub proof fn same_fields_have_same_hash(a: [Field], b: [Field], seed: u64) {
+  require a.size == b.size, every i in 0..a.size { a[i].is_same_as(b[i]) }
+  require fields.encoded(a).size <= 1 << 48  // That's the most that a slice can hold.
+  claim fields.hash64(a, seed) == fields.hash64(b, seed)
+  claim fields.hash128(a, seed) == fields.hash128(b, seed)
+
+  fields.same_fields_share_bytes(a, b)
 }
 
 // The rule about flags, as a caller sees it. It's stated for a call, since the claims of a function
