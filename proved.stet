@@ -1,7 +1,7 @@
 // Laws about several calls. This file has no "pub module" line, so users can't import it.
 
 import ./fields { Field }
-import ./keyhash
+import ./keyhash { Hash128 }
 import ./quality
 
 // The same bytes and seed give the same hash, however the input is divided. Each size is that of
@@ -49,4 +49,28 @@ pub fn check_own_hash(
   claim every number, bit in result.output_bits { result.flagged.has(number) == (bit.bias > limit) }
 
   quality.avalanche(key_size, limit, samples, key => keyhash.hash128(key, seed))
+}
+
+// A proof knows nothing about this port's answers, so it stands for any hash that a caller could
+// pass, even one that keeps state.
+pub port AnyHash {
+  hash(key: [u8]) -> Hash128
+}
+
+// The rule about flags, for any hash, at any width. Their order is a claim of the report's type.
+pub fn check_any_hash(
+  key_size: quality.Count,
+  limit: quality.BiasLimit,
+  samples: quality.Count,
+  bits: quality.Width,
+  sample_seed: u64,
+) -> quality.Avalanche {
+  claim result.output_bits.size == bits and result.flips.size == key_size * 8
+  claim every number in result.flagged { 0 <= number < bits }
+  claim every number in 0..bits {
+    result.flagged.has(number)
+      == any row in result.flips { quality.measured_bias(row[number], samples) > limit }
+  }
+
+  quality.avalanche(key_size, limit, samples, bits, sample_seed, key => AnyHash.hash(key))
 }

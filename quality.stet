@@ -25,6 +25,13 @@ pub type BiasLimit = F64 where 0.0 <= it <= 1.0
 
 pub type Count = Size where it >= 1
 
+// By how much the trials in which a bit flipped outnumber the others, or the other way around, as a
+// share of all the trials.
+pub spec fn measured_bias(flips: Size, samples: Count) -> F64 {
+  stays = samples - flips
+  F64(max(flips, stays) - min(flips, stays)) / F64(samples)
+}
+
 // An output bit's bias is the worst that it shows for any one input bit.
 pub data OutputBit { bias: F64, worst_input_bit: Int }
 
@@ -43,11 +50,19 @@ pub type Avalanche {
   // A bit is flagged exactly when the bias that the report gives for it is above the limit.
   claim every number, bit in @output_bits { @flagged.has(number) == (bit.bias > @bias_limit) }
   claim every number in @flagged { 0 <= number < @output_bits.size }
+  // The flagged bits are in order, and none is listed twice.
+  claim every later in 0..@flagged.size {
+    every earlier in 0..later { @flagged[earlier] < @flagged[later] }
+  }
   // No count shows a bias above the limit without its output bit being flagged.
   claim every number in 0..@output_bits.size {
     every row in @flips {
       if bias(row[number], @samples) > @bias_limit { @flagged.has(number) }
     }
+  }
+  // An output bit's bias is the worst over all input bits.
+  claim every number, bit in @output_bits {
+    every row in @flips { bias(row[number], @samples) <= bit.bias }
   }
   // Every bias in the report was really measured, for the input bit that it names.
   claim every number, bit in @output_bits {
@@ -175,7 +190,11 @@ fn worst_case(flips: [[Size; 128]], output_bit: Int, samples: Count) -> OutputBi
 
 // Only the division rounds, so 55 flips in 100 give the very same float as a limit written 0.1.
 fn bias(flips: Size, samples: Count) -> F64 {
+  claim identical(result, measured_bias(flips, samples))
   claim result >= 0.0
+  claim if flips <= samples { result <= 1.0 }
+  claim (result == 0.0) == (2 * flips == samples)
+  claim if flips == 0 or flips == samples { result == 1.0 }
 
   F64((2 * flips - samples).abs()) / F64(samples)
 }

@@ -100,6 +100,11 @@ test "so do those of keys that end at or beside the edge of a cache line" {
   expect_plain_flips(each(63, 64, 65, 128, 300), 3, 1)
 }
 
+test "a bias is how far a bit is from flipping in half of the trials" {
+  expect bias(0, 1) == 1.0 and bias(1, 1) == 1.0 and bias(0, 1 << 56) == 1.0
+  expect bias(50, 100) == 0.0 and bias(75, 100) == 0.5 and bias(1, 3) == 1.0 / 3.0
+}
+
 test "a bias that equals the limit doesn't pass it, on either side of a half" {
   var row = [Size(50); 128]
   (row[0], row[1], row[2], row[3]) = (55, 45, 56, 44)
