@@ -74,3 +74,26 @@ pub fn check_any_hash(
 
   quality.avalanche(key_size, limit, samples, bits, sample_seed, key => AnyHash.hash(key))
 }
+
+// This one stands for any hash that always gives a key the same answer.
+pub port AnyPureHash {
+  hash(key: [u8]) pure -> Hash128
+}
+
+// The report counts the flips that happened.
+pub fn count_flips_of_any_hash(
+  key_size: quality.Count,
+  samples: quality.Count,
+  sample_seed: u64,
+) -> quality.Avalanche {
+  claim every input_bit, row in result.flips {
+    every output_bit in 0..128 {
+      row[output_bit] == range_list(0, samples).count(sample => {
+        key = quality.sample_key(sample, key_size, sample_seed)
+        quality.does_flip(key, input_bit, output_bit, bytes => AnyPureHash.hash(bytes))
+      })
+    }
+  }
+
+  quality.avalanche(key_size, 0.0, samples, sample_seed: sample_seed, key => AnyPureHash.hash(key))
+}

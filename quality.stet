@@ -10,11 +10,13 @@
 
 pub module
 
+part proofs/quality
+
 import random
 import ./keyhash { Hash128 }
 import ./pairs { Hashes }
 import ./repeats
-import ./tally { Tally }
+import ./tally { Tally, digit }
 
 // How many of a hash's low bits a check looks at. With 64, it measures `hash64`.
 pub type Width = Int where 1 <= it <= 128
@@ -82,6 +84,52 @@ Avalanche is Shown {
   }
 }
 
+// Whether a bit of a hash is set. Bit 0 is the lowest of `low`, and bit 64 the lowest of `high`.
+pub spec fn is_set(hash: Hash128, bit: Int) -> Bool {
+  if bit < 64 { has_bit(hash.low, bit) } else { has_bit(hash.high, bit - 64) }
+}
+
+pub spec fn with_bit_flipped(key: [u8], bit: Int) -> [u8] {
+  if bit < 0 or bit >= key.size * 8 { return key }
+  key.with_item_at(bit / 8, key[bit / 8] ^ (u8(1) << (bit % 8)))
+}
+
+// Returns the next key, and the generator that's left. It's optional so that a spec can call it
+// without a proof that it returns.
+fn draw(rng: random.Rng, key_size: Count) -> (List<u8>, random.Rng)? {
+  var next = rng
+  key = next.bytes(key_size)
+  (key, next)
+}
+
+spec fn generator_after(count: Int, key_size: Count, sample_seed: u64) -> random.Rng {
+  if count <= 0 { return random.new(sample_seed) }
+  rng = generator_after(count - 1, key_size, sample_seed)
+  if draw(rng, key_size) is some((_, next)) { next } else { rng }
+}
+
+// The key that the avalanche check draws for a sample.
+pub spec fn sample_key(sample: Int, key_size: Count, sample_seed: u64) -> [u8] {
+  rng = generator_after(sample, key_size, sample_seed)
+  if draw(rng, key_size) is some((key, _)) { key } else { [] }
+}
+
+// Calls a hash. In code this is never none, but to a proof it is if the hash panics on that key, so
+// the claims hold even for a hash that might.
+inline fn answer(key: [u8], hash: fn([u8]) -> Hash128) -> Hash128? { hash(key) }
+
+// Whether flipping an input bit of a key flips an output bit of its hash.
+pub spec fn does_flip(
+  key: [u8],
+  input_bit: Int,
+  output_bit: Int,
+  hash: fn([u8]) -> Hash128,
+) -> Bool {
+  answer(key, hash) is some(before)
+    and answer(with_bit_flipped(key, input_bit), hash) is some(after)
+    and is_set(before, output_bit) != is_set(after, output_bit)
+}
+
 // Flips each bit of `samples` random keys in turn, and counts the output bits that flip with it.
 // The same `sample_seed` draws the same keys. It calls `hash` about 8 * key_size * samples times,
 // and its report takes 8 KB for each byte of a key.
@@ -96,11 +144,41 @@ pub fn avalanche(
   claim result.bias_limit == bias_limit and result.samples == samples
   claim result.output_bits.size == bits and result.flips.size == key_size * 8
 
+  // Each count is the number of samples in which that flip happened.
+  claim every input_bit, row in result.flips {
+    every output_bit in 0..128 {
+      row[output_bit] == range_list(0, samples).count(sample => {
+        does_flip(sample_key(sample, key_size, sample_seed), input_bit, output_bit, hash)
+      })
+    }
+  }
+
   var rng = random.new(sample_seed), tally = Tally(key_size * 16)
   var changes = List.filled(key_size * 16, u64(0))
   var copies = List.filled(8 * stride(key_size), u8(0))
-  for _ in 0..samples {
-    find_changes(rng.bytes(key_size), edit copies, edit changes, hash)
+  for done in 0..samples {
+    invariant tally.rows() == done and tally.width == key_size * 16 and changes.size == tally.width
+    invariant rng == generator_after(done, key_size, sample_seed)
+    invariant every input_bit in 0..key_size * 8 {
+      every output_bit in 0..128 {
+        tally.count(2 * input_bit + output_bit / 64, output_bit % 64)
+          == range_list(0, done).count(sample => {
+            does_flip(sample_key(sample, key_size, sample_seed), input_bit, output_bit, hash)
+          })
+      }
+    }
+
+    (key, next) = draw(rng, key_size) else never
+    rng = next
+    prove key == sample_key(done, key_size, sample_seed)
+    find_changes(key, edit copies, edit changes, hash)
+    prove every input_bit in 0..key_size * 8 {
+      every output_bit in 0..128 {
+        digit(changes, 2 * input_bit + output_bit / 64, output_bit % 64)
+          == Int(does_flip(key, input_bit, output_bit, hash))
+      }
+    }
+
     tally.add(edit changes)
   }
 
@@ -116,27 +194,78 @@ inline fn stride(key_size: Size) -> Int { (key_size | 63) + 1 }
 // byte has its own copy of the key, which is edited seven hashes before it's needed.
 fn find_changes(key: [u8], edit copies: [u8], edit changes: [u64], hash: fn([u8]) -> Hash128) {
   require key.size > 0, copies.size == 8 * stride(key.size), changes.size == key.size * 16
+  claim every input_bit in 0..key.size * 8 {
+    holds_change(
+      changes,
+      input_bit,
+      answer(key, hash),
+      answer(with_bit_flipped(key, input_bit), hash),
+    )
+  }
 
   for bit in 0..8 {
+    invariant every done in 0..bit { copy_of(copies, key, done) == with_bit_flipped(key, done) }
+
     edit flipped = copies.chunk(bit, stride(key.size))
     flipped[..key.size].copy_from(key)
     flipped[0] ^= u8(1) << bit
   }
 
-  before = hash(key)
+  before = answer(key, hash) else never
   for at, byte in key {
+    invariant every input_bit in 0..8 * at {
+      holds_change(
+        changes,
+        input_bit,
+        answer(key, hash),
+        answer(with_bit_flipped(key, input_bit), hash),
+      )
+    }
+
+    invariant every bit in 0..8 {
+      copy_of(copies, key, bit) == with_bit_flipped(key, 8 * at + bit)
+    }
+
     edit found = changes.chunk(at, 16)
     two_bytes = key.le16(at) else u16(byte)
     for bit in 0..8 {
+      invariant every input_bit in 0..8 * at + bit {
+        holds_change(
+          changes,
+          input_bit,
+          answer(key, hash),
+          answer(with_bit_flipped(key, input_bit), hash),
+        )
+      }
+
+      invariant every other in 0..8 {
+        copy_of(copies, key, other) == with_bit_flipped(key, 8 * (at + Int(other < bit)) + other)
+      }
+
+      spec earlier = copies
       edit flipped = copies.chunk(bit, stride(key.size))
-      after = hash(flipped[..key.size])
+      after = answer(flipped[..key.size], hash) else never
       found[2 * bit] = before.low ^ after.low
       found[2 * bit + 1] = before.high ^ after.high
-
-      // One store puts this byte back, and flips the next one.
-      flipped.store_le16(at, two_bytes ^ (u16(0x100) << bit))
+      move_flip(edit flipped, key, at, bit, two_bytes)
+      proof other_copies_stay(earlier, copies, key, bit)
     }
   }
+}
+
+// One store puts this byte back, and flips the next one.
+inline fn move_flip(edit flipped: [u8], key: [u8], at: Int, bit: Int, two_bytes: u16) {
+  require 0 <= at < key.size < flipped.size, 0 <= bit < 8
+  proved require two_bytes == (key.le16(at) else u16(key[at]))
+  proved require flipped[..key.size] == with_bit_flipped(key, 8 * at + bit)
+  claim flipped[..key.size] == with_bit_flipped(key, 8 * (at + 1) + bit)
+
+  flipped.store_le16(at, two_bytes ^ (u16(0x100) << bit))
+  proof high_byte_is_flipped(two_bytes, bit)
+  prove two_bytes % 256 == key[at]
+  prove if at + 1 < key.size { two_bytes / 256 == key[at + 1] }
+  prove flipped[at] == key[at]
+  prove if at + 1 < key.size { flipped[at + 1] == key[at + 1] ^ (u8(1) << bit) }
 }
 
 // Returns a bias that a perfect hash is very unlikely to pass by chance, which makes it a sensible
