@@ -64,6 +64,25 @@ pub spec fn Hashes.first_match(self, indexes: [Int], value: (u64, u64)) -> Int? 
   if @value(last) == value { last } else { none }
 }
 
+// The first pair really is a pair, and there's none before it.
+pub proof fn Hashes.first_pair_is_first(self, size: Int) {
+  require size >= 0
+
+  spec first = @first_pair(range_list(0, size))
+  claim (first is none) == (@pair_count(range_list(0, size)) == 0)
+  claim if first is some((earlier, later)) {
+    0 <= earlier < later < size
+      and @value(earlier) == @value(later)
+      and @pair_count(range_list(0, later)) == 0
+  }
+
+  if size > 0 {
+    @first_pair_is_first(size - 1)
+    @one_more(range_list(0, size - 1), size - 1)
+    @first_match_matches(@value(size - 1), size - 1)
+  }
+}
+
 pub fn Hashes.pairs(self, group_size: Int) -> Pairs {
   require group_size > 0
   claim result.count == @pair_count(range_list(0, @lows.size))

@@ -97,3 +97,20 @@ pub fn count_flips_of_any_hash(
 
   quality.avalanche(key_size, 0.0, samples, sample_seed: sample_seed, key => AnyPureHash.hash(key))
 }
+
+// The collision report, for any hash of text, at any width.
+pub fn count_collisions_of_any_hash(keys: [Text], bits: quality.Width) -> quality.Collisions {
+  spec hashes = quality.hashes_of(keys, key => AnyPureHash.hash(key))
+  claim result.bits == bits and result.is_right(quality.firsts_of(keys), hashes)
+
+  quality.collisions(keys, bits, key => AnyPureHash.hash(key))
+}
+
+// Even a hash that keeps state can't make a repeated key pass for a distinct one.
+pub fn count_keys_with_any_hash(keys: [Text], bits: quality.Width) -> quality.Collisions {
+  claim result.distinct_keys == quality.firsts_of(keys).count(flag => flag)
+  claim result.distinct_keys + result.repeated_keys == keys.size
+  claim if result.example is some((a, b)) { 0 <= a < b < keys.size and keys[a] != keys[b] }
+
+  quality.collisions(keys, bits, key => AnyHash.hash(key))
+}

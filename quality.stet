@@ -349,6 +349,52 @@ Collisions is Shown {
   }
 }
 
+// Like `answer`, for a key of any type.
+inline fn answer_for<K: Key>(key: K, hash: fn(K) -> Hash128) -> Hash128? { hash(key) }
+
+// Each key's hash. Only the distinct keys are really hashed.
+pub spec fn hashes_of<K: Key>(keys: [K], hash: fn(K) -> Hash128) -> [Hash128?] {
+  keys.map(key => answer_for(key, hash))
+}
+
+// Whether each key differs from all those before it.
+pub spec fn firsts_of<K: Key>(keys: [K]) -> [Bool] {
+  claim result.size == keys.size
+  claim every at in 0..keys.size { result[at] == repeats.is_first_at(keys, at) }
+
+  range_list(0, keys.size).map(at => repeats.is_first_at(keys, at))
+}
+
+// Whether two hashes have the same low `bits` bits.
+pub spec fn agree(a: Hash128, b: Hash128, bits: Width) -> Bool {
+  every bit in 0..128 { bit >= bits or is_set(a, bit) == is_set(b, bit) }
+}
+
+// Whether neither of the keys at two positions is a repeat, and their hashes agree.
+pub spec fn collide(is_first: [Bool], hashes: [Hash128?], bits: Width, a: Int, b: Int) -> Bool {
+  0 <= a < b < min(is_first.size, hashes.size)
+    and is_first[a]
+    and is_first[b]
+    and hashes[a] is some(first)
+    and hashes[b] is some(second)
+    and agree(first, second, bits)
+}
+
+// How many pairs collide among the first `size` keys.
+pub spec fn collision_count(is_first: [Bool], hashes: [Hash128?], bits: Width, size: Int) -> Int {
+  range_list(0, size).sum(b => range_list(0, b).count(a => collide(is_first, hashes, bits, a, b)))
+}
+
+// Whether a report counts every collision and nothing else, and its example is the first of them.
+pub spec fn Collisions.is_right(self, is_first: [Bool], hashes: [Hash128?]) -> Bool {
+  @colliding_pairs == collision_count(is_first, hashes, @bits, is_first.size)
+    and if @example is some((a, b)) {
+      collide(is_first, hashes, @bits, a, b) and collision_count(is_first, hashes, @bits, b) == 0
+    } else {
+      @colliding_pairs == 0
+    }
+}
+
 // Counts the pairs of different keys whose hashes agree in their low `bits` bits. A few million
 // keys should have none at 64 bits, so to learn more, pass the width of your table's index.
 pub fn collisions<K: Key + Copy>(
@@ -356,6 +402,11 @@ pub fn collisions<K: Key + Copy>(
   bits: Width = 64,
   hash: fn(K) -> Hash128,
 ) -> Collisions {
+  claim result.bits == bits and result.distinct_keys == firsts_of(keys).count(flag => flag)
+  claim result.repeated_keys == keys.size - result.distinct_keys
+  claim if result.example is some((a, b)) { 0 <= a < b < keys.size and keys[a] != keys[b] }
+  claim result.is_right(firsts_of(keys), hashes_of(keys, hash))
+
   collisions_in_groups(keys, bits, group_size: 16_384, hash)
 }
 
@@ -366,29 +417,26 @@ fn collisions_in_groups<K: Key + Copy>(
   group_size: Count,
   hash: fn(K) -> Hash128,
 ) -> Collisions {
+  claim result.bits == bits and result.distinct_keys == firsts_of(keys).count(flag => flag)
+  claim result.repeated_keys == keys.size - result.distinct_keys
+  claim if result.example is some((a, b)) { 0 <= a < b < keys.size and keys[a] != keys[b] }
+  claim result.is_right(firsts_of(keys), hashes_of(keys, hash))
+
   // Repeats are found by the keys themselves, since the hash that's on trial can't be relied on.
   is_first = repeats.find_firsts(keys, part_count: if keys.size / 4 > group_size { 3 } else { 1 })
   distinct_keys = is_first.count(flag => flag)
 
-  // `hash` may have effects, so it's called once for each distinct key, in order, on this core.
-  var lows = List<u64>(), highs = List<u64>()
-  lows.reserve_exact(distinct_keys)
-  if bits > 64 { highs.reserve_exact(distinct_keys) }
-  for position, key in keys {
-    if not is_first[position] { continue }
-    (high, low) = low_bits(hash(key), bits)
-    lows.push(low)
-    if bits > 64 { highs.push(high) }
-  }
-
-  found = Hashes { lows, highs }.pairs(group_size)
+  prove is_first == firsts_of(keys)
+  hashes = hash_firsts(keys, is_first, distinct_keys, bits, hash)
+  found = hashes.pairs(group_size)
+  proof hashes.first_pair_is_first(distinct_keys)
   all_pairs = if distinct_keys < 2 {
     0.0
   } else {
     F64(distinct_keys) * F64(distinct_keys - 1) / 2.0
   }
 
-  Collisions {
+  report = Collisions {
     bits,
     distinct_keys,
     repeated_keys: keys.size - distinct_keys,
@@ -396,12 +444,50 @@ fn collisions_in_groups<K: Key + Copy>(
     expected_pairs: all_pairs / F64(2.0).powi(bits),
     example: found.first.map(((a, b)) => (position_of(is_first, a), position_of(is_first, b))),
   }
+
+  proof if report.example is some((a, b)) and b <= a { ranks_rise(is_first, b, a) }
+  proof pairs_are_collisions(report, is_first, hashes_of(keys, hash), hashes)
+  report
+}
+
+// `hash` may have effects, so it's called once for each distinct key, in order, on this core.
+fn hash_firsts<K: Key>(
+  keys: [K],
+  is_first: [Bool],
+  distinct_keys: Size,
+  bits: Width,
+  hash: fn(K) -> Hash128,
+) -> Hashes {
+  require is_first.size == keys.size
+  claim result.lows.size == rank(is_first, keys.size)
+  claim holds_hashes(result.lows, result.highs, is_first, hashes_of(keys, hash), bits, keys.size)
+
+  var lows = List<u64>(), highs = List<u64>()
+  lows.reserve_exact(distinct_keys)
+  if bits > 64 { highs.reserve_exact(distinct_keys) }
+  for position, key in keys {
+    invariant lows.size == rank(is_first, position)
+    invariant highs.size == if bits > 64 { lows.size } else { 0 }
+    invariant holds_hashes(lows, highs, is_first, hashes_of(keys, hash), bits, position)
+
+    if not is_first[position] { continue }
+    (high, low) = low_bits(answer_for(key, hash) else never, bits)
+    lows.push(low)
+    if bits > 64 { highs.push(high) }
+  }
+
+  Hashes { lows, highs }
 }
 
 // Where the distinct key with this index is among all the keys.
 fn position_of(is_first: [Bool], index: Int) -> Int {
+  proved require 0 <= index < rank(is_first, is_first.size)
+  claim 0 <= result < is_first.size and is_first[result] and rank(is_first, result) == index
+
   var passed = 0
   for position, flag in is_first {
+    invariant passed == rank(is_first, position) and passed <= index
+
     passed += Int(flag)
     if passed > index { return position }
   }

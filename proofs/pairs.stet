@@ -144,3 +144,15 @@ proof fn Hashes.first_pairs_of_groups(self, group_count: GroupCount, size: Int) 
     @one_more(@members(group_of(@value(last), group_count), group_count, 0, last), last)
   }
 }
+
+proof fn Hashes.first_match_matches(self, value: (u64, u64), size: Int) {
+  require size >= 0
+  claim if @first_match(range_list(0, size), value) is some(index) {
+    0 <= index < size and @value(index) == value
+  }
+
+  if size > 0 {
+    @first_match_matches(value, size - 1)
+    @one_more(range_list(0, size - 1), size - 1)
+  }
+}
