@@ -12,8 +12,9 @@ import splitmix
 pub data Hashes { lows: List<u64>, highs: List<u64> }
   where highs.size == 0 or highs.size == lows.size
 
-// `first` has the indexes of the first pair that's complete as the list is read in order.
-pub data Pairs { count: Int = 0, first: (Int, Int)? = none }
+// `first` has the indexes of the first pair that's complete as the list is read in order. `count`
+// is wide enough for any list.
+pub data Pairs { count: i128 = 0, first: (Int, Int)? = none }
 
 // The hashes so far that have one value.
 data Bucket { first_index: Int, size: Int }
@@ -41,6 +42,7 @@ pub spec fn Hashes.matches(self, indexes: [Int], value: (u64, u64)) -> Int {
 // Each hash makes a pair with every equal one before it.
 pub spec fn Hashes.pair_count(self, indexes: [Int]) -> Int {
   claim 0 <= result
+  claim if indexes.size <= 1 << 56 { result <= indexes.size << 56 }
 
   last = indexes.last() else return 0
   earlier = indexes[..indexes.size - 1]
@@ -101,6 +103,8 @@ pub fn Hashes.pairs(self, group_size: Int) -> Pairs {
   proof @first_pairs_of_groups(group_count, @lows.size)
   prove by_group.sum(pairs => pairs.count) == range_list(0, group_count)
     .sum(group => @pair_count(@members(group, group_count, 0, @lows.size)))
+  prove every pairs in by_group { 0 <= pairs.count <= 1 << 112 }
+
   Pairs {
     count: by_group.sum(pairs => pairs.count),
     first: by_group.filter_map(pairs => pairs.first).min_by(((_, later)) => later),
@@ -175,10 +179,16 @@ inline fn Hashes.stretch_start(self, stretch: Int) -> Int {
 
 // The indexes have to be in order.
 fn Hashes.pairs_among(self, stretches: [[Int]]) -> Pairs {
+  proved require joined(stretches).size <= @lows.size
+  proved require every indexes in stretches {
+    every index in indexes { 0 <= index < @lows.size }
+  }
+
   claim result.count == @pair_count(joined(stretches))
   claim result.first == @first_pair(joined(stretches))
 
   var pairs = Pairs {}, buckets = Map<(u64, u64), Bucket>()
+  proof sizes_add_up(stretches)
   buckets.reserve(stretches.sum(indexes => indexes.size))
   for number, indexes in stretches {
     invariant @has_read(joined(stretches[..number]), pairs, buckets)
@@ -190,8 +200,11 @@ fn Hashes.pairs_among(self, stretches: [[Int]]) -> Pairs {
       proof @one_more(joined(stretches[..number]) + indexes[..at], index)
       prove joined(stretches[..number]) + indexes[..at + 1]
         == joined(stretches[..number]) + indexes[..at] + [index]
+      proof joined_only_grows(stretches, number + 1)
+      prove @matches(joined(stretches[..number]) + indexes[..at], @value(index)) <= @lows.size
       edit bucket = buckets.get_or_insert(@at(index), Bucket { first_index: index, size: 0 })
       if pairs.first is none and bucket.size > 0 { pairs.first = (bucket.first_index, index) }
+      prove 0 <= bucket.size <= @lows.size and 0 <= pairs.count <= 1 << 112
       pairs.count += bucket.size
       bucket.size += 1
     }

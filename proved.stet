@@ -114,3 +114,25 @@ pub fn count_keys_with_any_hash(keys: [Text], bits: quality.Width) -> quality.Co
 
   quality.collisions(keys, bits, key => AnyHash.hash(key))
 }
+
+// No index, sum or conversion in the avalanche check can fail, whatever the hash answers. The limit
+// is far more than memory allows, since a report takes 8 KB for each byte of a key.
+pub fn avalanche_is_safe(
+  key_size: quality.Count,
+  limit: quality.BiasLimit,
+  samples: quality.Count,
+  bits: quality.Width,
+  sample_seed: u64,
+) -> quality.Avalanche {
+  require key_size <= 1 << 32
+  claim never panics
+
+  quality.avalanche(key_size, limit, samples, bits, sample_seed, key => AnyHash.hash(key))
+}
+
+// Nor can one in the collision check, unless there are 2^63 colliding pairs to report.
+pub fn collisions_are_safe(keys: [Text], bits: quality.Width) -> quality.Collisions {
+  claim never panics except [quality.too_many_pairs]
+
+  quality.collisions(keys, bits, key => AnyHash.hash(key))
+}

@@ -440,7 +440,7 @@ fn collisions_in_groups<K: Key + Copy>(
     bits,
     distinct_keys,
     repeated_keys: keys.size - distinct_keys,
-    colliding_pairs: found.count,
+    colliding_pairs: Int.of(found.count) else too_many_pairs(),
     expected_pairs: all_pairs / F64(2.0).powi(bits),
     example: found.first.map(((a, b)) => (position_of(is_first, a), position_of(is_first, b))),
   }
@@ -449,6 +449,9 @@ fn collisions_in_groups<K: Key + Copy>(
   proof pairs_are_collisions(report, is_first, hashes_of(keys, hash), hashes)
   report
 }
+
+// That takes more than 2^32 distinct keys.
+fn too_many_pairs() -> never { panic("the number of colliding pairs doesn't fit in an Int") }
 
 // `hash` may have effects, so it's called once for each distinct key, in order, on this core.
 fn hash_firsts<K: Key>(

@@ -5,6 +5,8 @@ part of pairs
 // The indexes in `from..to` whose hashes belong to a group.
 spec fn Hashes.members(self, group: Int, group_count: GroupCount, from: Int, to: Int) -> [Int] {
   decreases to - from
+  claim result.size <= max(to - from, 0)
+  claim every index in result { from <= index < to }
 
   if to <= from { return [] }
   earlier = @members(group, group_count, from, to - 1)
@@ -14,6 +16,17 @@ spec fn Hashes.members(self, group: Int, group_count: GroupCount, from: Int, to:
 spec fn joined(stretches: [[Int]]) -> [Int] {
   last = stretches.last() else return []
   joined(stretches[..stretches.size - 1]) + last
+}
+
+proof fn sizes_add_up(stretches: [[Int]]) {
+  claim joined(stretches).size == stretches.sum(indexes => indexes.size)
+}
+
+proof fn joined_only_grows(stretches: [[Int]], count: Int) {
+  require 0 <= count <= stretches.size
+  claim joined(stretches[..count]).size <= joined(stretches).size
+
+  if count < stretches.size { joined_only_grows(stretches[..stretches.size - 1], count) }
 }
 
 // What `pairs_among` knows once it has read these indexes.
