@@ -1,0 +1,78 @@
+// Checks that the built code gives the known answers in every function that uses vectors.
+// versions.py runs it again as other processors would.
+
+import keyhash { Hash128 }
+import keyhash/fields
+import keyhash/quality
+
+data Wrong { what: Text }
+
+// known.tests works this out with the plain version of the hash.
+const known_sum = Hash128 { high: 0xc68c_77eb_f563_3d66, low: 0x05b9_288c_a37e_c557 }
+
+const pattern = List.filled_by(40_000, i => u8((i * i / 7 + i) % 256))
+
+// Every size of tail, each number of blocks up to a batch and more, and both sides of the size at
+// which long input leaves AVX-512.
+fn sizes() -> List<Size> {
+  List.filled_by(600, i => Size(i)) + [768, 769, 1024, 1025, 1281, 4096, 16_640, 16_641, 39_000]
+}
+
+// The inputs start at every offset in a cache line.
+fn input(size: Size) -> [u8] { pattern[size % 64..size % 64 + size] }
+
+fn seed(size: Size) -> u64 {
+  if size % 3 == 0 { 0 } else { u64(size) *% 0x9e37_79b9_7f4a_7c15 }
+}
+
+fn sum_of_hashes(hash: fn([u8], u64) -> Hash128) -> Hash128 {
+  var sum = Hash128 { high: 0, low: 0 }
+  for size in sizes() {
+    one = hash(input(size), seed(size))
+    sum = Hash128 { high: sum.high +% one.high, low: sum.low +% one.low }
+  }
+
+  sum
+}
+
+fn in_pieces(bytes: [u8], seed: u64, piece_size: Size) -> Hash128 {
+  var hasher = keyhash.Hasher(seed)
+  for piece in bytes.chunks(piece_size) { hasher.add(piece) }
+  hasher.hash128()
+}
+
+fn check_hashes() {
+  if sum_of_hashes(keyhash.hash128) != known_sum { fail Wrong { what: "slices" } }
+  for piece_size in [Size(1), 31, 32, 100, 256, 257, 1000, 20_000] {
+    if sum_of_hashes((bytes, seed) => in_pieces(bytes, seed, piece_size)) != known_sum {
+      fail Wrong { what: "pieces of {piece_size} bytes" }
+    }
+  }
+
+  for size in sizes() {
+    encoded = concat([[6], u64(size).le_bytes(), input(size)])
+    if fields.hash128([:bytes(input(size))]) != keyhash.hash128(encoded) {
+      fail Wrong { what: "a field of {size} bytes" }
+    }
+  }
+}
+
+// This hash is a key's first 16 bytes, so each of their bits always flips one bit, and no other.
+fn check_counters() {
+  report = quality.avalanche(17, 0.5, samples: 1001, key => {
+    Hash128 { high: key.load_le64(8), low: key.load_le64(0) }
+  })
+
+  for input_bit, row in report.flips {
+    for output_bit, count in row {
+      if count != if input_bit == output_bit { 1001 } else { 0 } {
+        fail Wrong { what: "the flips of bit {output_bit} with bit {input_bit}" }
+      }
+    }
+  }
+}
+
+fn main() {
+  check_hashes()
+  check_counters()
+}
