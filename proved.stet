@@ -88,10 +88,14 @@ pub fn count_flips_of_any_hash(
 ) -> quality.Avalanche {
   claim every input_bit, row in result.flips {
     every output_bit in 0..128 {
-      row[output_bit] == range_list(0, samples).count(sample => {
-        key = quality.sample_key(sample, key_size, sample_seed)
-        quality.does_flip(key, input_bit, output_bit, bytes => AnyPureHash.hash(bytes))
-      })
+      row[output_bit] == quality.flip_count(
+        samples,
+        key_size,
+        sample_seed,
+        input_bit,
+        output_bit,
+        key => AnyPureHash.hash(key),
+      )
     }
   }
 

@@ -130,6 +130,21 @@ pub spec fn does_flip(
     and is_set(before, output_bit) != is_set(after, output_bit)
 }
 
+// In how many of the first samples that happens.
+pub spec fn flip_count(
+  samples: Int,
+  key_size: Count,
+  sample_seed: u64,
+  input_bit: Int,
+  output_bit: Int,
+  hash: fn([u8]) -> Hash128,
+) -> Int {
+  if samples <= 0 { return 0 }
+  last = sample_key(samples - 1, key_size, sample_seed)
+  flip_count(samples - 1, key_size, sample_seed, input_bit, output_bit, hash)
+    + Int(does_flip(last, input_bit, output_bit, hash))
+}
+
 // Flips each bit of `samples` random keys in turn, and counts the output bits that flip with it.
 // The same `sample_seed` draws the same keys. It calls `hash` about 8 * key_size * samples times,
 // and its report takes 8 KB for each byte of a key.
@@ -147,9 +162,7 @@ pub fn avalanche(
   // Each count is the number of samples in which that flip happened.
   claim every input_bit, row in result.flips {
     every output_bit in 0..128 {
-      row[output_bit] == range_list(0, samples).count(sample => {
-        does_flip(sample_key(sample, key_size, sample_seed), input_bit, output_bit, hash)
-      })
+      row[output_bit] == flip_count(samples, key_size, sample_seed, input_bit, output_bit, hash)
     }
   }
 
@@ -162,9 +175,7 @@ pub fn avalanche(
     invariant every input_bit in 0..key_size * 8 {
       every output_bit in 0..128 {
         tally.count(2 * input_bit + output_bit / 64, output_bit % 64)
-          == range_list(0, done).count(sample => {
-            does_flip(sample_key(sample, key_size, sample_seed), input_bit, output_bit, hash)
-          })
+          == flip_count(done, key_size, sample_seed, input_bit, output_bit, hash)
       }
     }
 
@@ -176,6 +187,21 @@ pub fn avalanche(
       every output_bit in 0..128 {
         digit(changes, 2 * input_bit + output_bit / 64, output_bit % 64)
           == Int(does_flip(key, input_bit, output_bit, hash))
+      }
+    } by {
+      change_shows_flips(
+        changes,
+        input_bit,
+        answer(key, hash),
+        answer(with_bit_flipped(key, input_bit), hash),
+      )
+    }
+
+    prove every input_bit in 0..key_size * 8 {
+      every output_bit in 0..128 {
+        tally.count(2 * input_bit + output_bit / 64, output_bit % 64)
+            + digit(changes, 2 * input_bit + output_bit / 64, output_bit % 64)
+          == flip_count(done + 1, key_size, sample_seed, input_bit, output_bit, hash)
       }
     }
 

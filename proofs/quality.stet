@@ -19,6 +19,17 @@ spec fn holds_change(changes: [u64], input_bit: Int, first: Hash128?, second: Ha
     and changes[2 * input_bit + 1] == before.high ^ after.high
 }
 
+proof fn change_shows_flips(changes: [u64], input_bit: Int, first: Hash128?, second: Hash128?) {
+  claim if holds_change(changes, input_bit, first, second)
+      and first is some(before)
+      and second is some(after) {
+    every output_bit in 0..128 {
+      digit(changes, 2 * input_bit + output_bit / 64, output_bit % 64)
+        == Int(is_set(before, output_bit) != is_set(after, output_bit))
+    }
+  }
+}
+
 proof fn high_byte_is_flipped(word: u16, bit: Int) {
   require 0 <= bit < 8
   claim (word ^ (u16(0x100) << bit)) % 256 == word % 256 by bits
