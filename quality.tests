@@ -136,6 +136,14 @@ test "the bias that chance explains" {
   expect chance_bias(1 << 40, 1) == 1.0
 }
 
+test "it's a usable limit for any sizes, and more samples never raise it" (
+  key_size: Count,
+  a: Count,
+  b: Count,
+) {
+  expect 0.0 < chance_bias(key_size, max(a, b)) <= chance_bias(key_size, min(a, b))
+}
+
 test "repeated keys aren't collisions" {
   words: List<Text> = ["ant", "ant", "bee", "cat", "bee", "newt"]
   report = collisions(words, bits: 4, word => Hash128 { high: 0, low: u64(word.size) })
