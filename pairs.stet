@@ -80,7 +80,6 @@ pub proof fn Hashes.first_pair_is_first(self, size: Int) {
 
   if size > 0 {
     @first_pair_is_first(size - 1)
-    @one_more(range_list(0, size - 1), size - 1)
     @first_match_matches(@value(size - 1), size - 1)
   }
 }
@@ -161,9 +160,6 @@ fn Hashes.divide(self, stretch: Int, group_count: GroupCount) -> List<List<Int>>
   for edit group in groups { group.reserve_exact((end - start) / group_count * 9 / 8) }
   for index in start..end {
     invariant groups.size == group_count
-    invariant every group, indexes in groups {
-      indexes == @members(group, group_count, start, index)
-    }
 
     groups[group_of(@at(index), group_count)].push(index)
   }

@@ -170,7 +170,6 @@ pub fn avalanche(
   var changes = List.filled(key_size * 16, u64(0))
   var copies = List.filled(8 * stride(key_size), u8(0))
   for done in 0..samples {
-    invariant tally.rows() == done and tally.width == key_size * 16 and changes.size == tally.width
     invariant rng == generator_after(done, key_size, sample_seed)
     invariant every input_bit in 0..key_size * 8 {
       every output_bit in 0..128 {
@@ -181,7 +180,6 @@ pub fn avalanche(
 
     (key, next) = draw(rng, key_size) else never
     rng = next
-    prove key == sample_key(done, key_size, sample_seed)
     find_changes(key, edit copies, edit changes, hash)
     prove every input_bit in 0..key_size * 8 {
       every output_bit in 0..128 {
@@ -230,8 +228,6 @@ fn find_changes(key: [u8], edit copies: [u8], edit changes: [u64], hash: fn([u8]
   }
 
   for bit in 0..8 {
-    invariant every done in 0..bit { copy_of(copies, key, done) == with_bit_flipped(key, done) }
-
     edit flipped = copies.chunk(bit, stride(key.size))
     flipped[..key.size].copy_from(key)
     flipped[0] ^= u8(1) << bit
@@ -239,15 +235,7 @@ fn find_changes(key: [u8], edit copies: [u8], edit changes: [u64], hash: fn([u8]
 
   before = answer(key, hash) else never
   for at, byte in key {
-    invariant every input_bit in 0..8 * at {
-      holds_change(
-        changes,
-        input_bit,
-        answer(key, hash),
-        answer(with_bit_flipped(key, input_bit), hash),
-      )
-    }
-
+    // Each copy is the key with just its own bit of this byte flipped.
     invariant every bit in 0..8 {
       copy_of(copies, key, bit) == with_bit_flipped(key, 8 * at + bit)
     }
@@ -268,13 +256,11 @@ fn find_changes(key: [u8], edit copies: [u8], edit changes: [u64], hash: fn([u8]
         copy_of(copies, key, other) == with_bit_flipped(key, 8 * (at + Int(other < bit)) + other)
       }
 
-      spec earlier = copies
       edit flipped = copies.chunk(bit, stride(key.size))
       after = answer(flipped[..key.size], hash) else never
       found[2 * bit] = before.low ^ after.low
       found[2 * bit + 1] = before.high ^ after.high
       move_flip(edit flipped, key, at, bit, two_bytes)
-      proof other_copies_stay(earlier, copies, key, bit)
     }
   }
 }
@@ -288,10 +274,6 @@ inline fn move_flip(edit flipped: [u8], key: [u8], at: Int, bit: Int, two_bytes:
 
   flipped.store_le16(at, two_bytes ^ (u16(0x100) << bit))
   proof high_byte_is_flipped(two_bytes, bit)
-  prove two_bytes % 256 == key[at]
-  prove if at + 1 < key.size { two_bytes / 256 == key[at + 1] }
-  prove flipped[at] == key[at]
-  prove if at + 1 < key.size { flipped[at + 1] == key[at + 1] ^ (u8(1) << bit) }
 }
 
 // Returns a bias that a perfect hash is very unlikely to pass by chance, which makes it a sensible

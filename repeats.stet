@@ -23,7 +23,7 @@ pub fn find_firsts<K: Key>(keys: [K], part_count: Int) -> List<Bool> {
   var is_first = List.filled(keys.size, false)
   var sets = List.filled_by(keys.size.ceil_div(part_size), _ => Set<read K>())
   parallel.each_index(sets.size, part => {
-    invariant is_first.size == keys.size and sets.size == keys.size.ceil_div(part_size)
+    // Each Set has its part's keys, and so far each flag only looks back within its own part.
     invariant every done in 0..part { holds_part(sets[done], keys, done * part_size, part_size) }
     invariant every at in 0..min(part * part_size, keys.size) {
       is_first[at] == is_new_in(keys, at, at / part_size * part_size, at)
@@ -34,7 +34,6 @@ pub fn find_firsts<K: Key>(keys: [K], part_count: Int) -> List<Bool> {
   })
 
   is_first.parallel_chunks(batch_size, (start, edit flags) => {
-    invariant is_first.size == keys.size
     invariant every at in 0..keys.size {
       is_first[at]
         == if at < start {
@@ -109,7 +108,6 @@ fn mark_firsts<K: Key>(keys: [K], edit is_first: [Bool]) -> Set<read K> {
   var seen = Set<read K>()
   seen.reserve(min(keys.size, batch_size))
   for at, key in keys {
-    invariant every done in 0..at { is_first[done] == is_first_at(keys, done) }
     invariant every other: K { seen.has(other) == keys[..at].has(other) }
 
     // Growing step by step is slow, but a list of a few keys repeated has no use for the room.

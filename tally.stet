@@ -47,7 +47,6 @@ pub fn Tally.add(edit self, edit row: List<u64>) {
   }
 
   for at, edit level in @levels {
-    invariant @levels.size == old @levels.size and row.size == @width
     invariant every each in @levels { each.digits.size == @width and each.first.size == @width }
     invariant row_count(@levels) + (1 << at) == row_count(old @levels) + 1
     invariant every word in 0..@width {
@@ -139,11 +138,7 @@ simd fn read_counts(digits: [List<u64>], word: Int, edit counts: [Size]) {
     invariant every bit in 0..64 { totals[bit] == number(digits[at..], word, bit) }
 
     bits = level[word]
-    spec higher = totals
     for bit in 0..64 {
-      invariant every done in 0..bit { totals[done] == number(digits[at..], word, done) }
-      invariant every later in bit..64 { totals[later] == higher[later] }
-
       proof higher_digits_are_less(digits, at, word, bit)
       totals[bit] = with_digit(totals[bit], bits, bit)
     }

@@ -69,8 +69,6 @@ proof fn Hashes.one_more(self, indexes: [Int], index: Int) {
       @first_match(indexes + [index], value) == @first_match(indexes, value)
     }
   }
-
-  prove (indexes + [index])[..indexes.size] == indexes
 }
 
 proof fn Hashes.members_join(self, group: Int, group_count: GroupCount, middle: Int, to: Int) {
@@ -105,11 +103,7 @@ proof fn Hashes.group_has_all_matches(self, value: (u64, u64), group_count: Grou
   claim @matches(members, value) == @matches(range_list(0, size), value)
   claim @first_match(members, value) == @first_match(range_list(0, size), value)
 
-  if size > 0 {
-    @group_has_all_matches(value, group_count, size - 1)
-    @one_more(range_list(0, size - 1), size - 1)
-    @one_more(@members(group_of(value, group_count), group_count, 0, size - 1), size - 1)
-  }
+  if size > 0 { @group_has_all_matches(value, group_count, size - 1) }
 }
 
 proof fn Hashes.groups_add_up(self, group_count: GroupCount, size: Int) {
@@ -122,8 +116,6 @@ proof fn Hashes.groups_add_up(self, group_count: GroupCount, size: Int) {
     own = group_of(@value(last), group_count)
     @groups_add_up(group_count, last)
     @group_has_all_matches(@value(last), group_count, last)
-    @one_more(range_list(0, last), last)
-    @one_more(@members(own, group_count, 0, last), last)
     sum_differs_at(
       range_list(0, group_count),
       own,
@@ -153,8 +145,6 @@ proof fn Hashes.first_pairs_of_groups(self, group_count: GroupCount, size: Int) 
     last = size - 1
     @first_pairs_of_groups(group_count, last)
     @group_has_all_matches(@value(last), group_count, last)
-    @one_more(range_list(0, last), last)
-    @one_more(@members(group_of(@value(last), group_count), group_count, 0, last), last)
   }
 }
 
@@ -164,8 +154,5 @@ proof fn Hashes.first_match_matches(self, value: (u64, u64), size: Int) {
     0 <= index < size and @value(index) == value
   }
 
-  if size > 0 {
-    @first_match_matches(value, size - 1)
-    @one_more(range_list(0, size - 1), size - 1)
-  }
+  if size > 0 { @first_match_matches(value, size - 1) }
 }

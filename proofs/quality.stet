@@ -36,16 +36,6 @@ proof fn high_byte_is_flipped(word: u16, bit: Int) {
   claim (word ^ (u16(0x100) << bit)) / 256 == u8(word / 256) ^ (u8(1) << bit) by bits
 }
 
-proof fn other_copies_stay(before: [u8], after: [u8], key: [u8], bit: Int) {
-  require 0 <= bit < 8, key.size <= 1 << 56
-  require before.size == 8 * stride(key.size), after.size == before.size
-  require before[..bit * stride(key.size)] == after[..bit * stride(key.size)]
-  require before[(bit + 1) * stride(key.size)..] == after[(bit + 1) * stride(key.size)..]
-  claim every other in 0..8 {
-    other == bit or copy_of(after, key, other) == copy_of(before, key, other)
-  }
-}
-
 // How many distinct keys come before a position, which is the index of that key's hash.
 spec fn rank(is_first: [Bool], position: Int) -> Int {
   require 0 <= position <= is_first.size
@@ -137,8 +127,6 @@ proof fn counts_are_equal(
     counts_are_equal(is_first, answers, hashes, bits, last)
     if is_first[last] {
       matches_are_collisions(is_first, answers, hashes, bits, last, last)
-      prove range_list(0, rank(is_first, size))[..rank(is_first, last)]
-        == range_list(0, rank(is_first, last))
     } else {
       count_range(range_list(0, last), a => collide(is_first, answers, bits, a, last))
     }
@@ -170,9 +158,5 @@ proof fn pairs_are_collisions(
 
   if holds_hashes(hashes.lows, hashes.highs, is_first, answers, report.bits, is_first.size) {
     counts_are_equal(is_first, answers, hashes, report.bits, is_first.size)
-    if report.example is some((a, b)) {
-      equal_is_collision(is_first, answers, hashes, report.bits, a, b)
-      counts_are_equal(is_first, answers, hashes, report.bits, b)
-    }
   }
 }

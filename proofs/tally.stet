@@ -52,11 +52,7 @@ proof fn one_level_changes(before: [Level], after: [Level], at: Int, width: Int)
   }
 
   top = before.size - 1
-  if at < top {
-    one_level_changes(before[..top], after[..top], at, width)
-  } else {
-    prove before[..top] == after[..top]
-  }
+  if at < top { one_level_changes(before[..top], after[..top], at, width) }
 }
 
 proof fn one_more_digit(digits: [List<u64>], top: List<u64>, width: Int) {
