@@ -100,6 +100,13 @@ test "so do those of keys that end at or beside the edge of a cache line" {
   expect_plain_flips(each(63, 64, 65, 128, 300), 3, 1)
 }
 
+test "so do the flips of a hash that keeps state" (seed: u64) {
+  var rng = random.new(seed), plain_rng = random.new(seed)
+  report = avalanche(2, 0.5, samples: 5, _ => Hash128 { high: rng.next(), low: rng.next() })
+  expect report.flips
+    == plain_flips(2, 5, 0, _ => { Hash128 { high: plain_rng.next(), low: plain_rng.next() } })
+}
+
 test "a bias is how far a bit is from flipping in half of the trials" {
   expect bias(0, 1) == 1.0 and bias(1, 1) == 1.0 and bias(0, 1 << 56) == 1.0
   expect bias(50, 100) == 0.0 and bias(75, 100) == 0.5 and bias(1, 3) == 1.0 / 3.0
