@@ -6,8 +6,8 @@
 
 ## Rules that must always hold
 1. The same bytes and seed give the same hash, however I divide the input.
-2. Two different lists of fields never reach the mixer as the same bytes.
-3. The quality report flags every output bit whose measured bias passes my limit, and no other.
+2. Two different lists of fields never reach the mixer as the same bytes, and two equal ones always do.
+3. The quality report flags every output bit whose measured bias passes my limit, and no other. The bias comes from the flips that really happened.
 4. Hashing never allocates, and no input makes it crash.
 5. A hash that I stored is still right later, and on any other machine.
 6. Every bit of my key, its length and the seed all count, so similar keys collide no more often than chance.

@@ -72,16 +72,38 @@ A hasher takes 1.9 KB. The collision check takes about 40 bytes for each key, ho
 The 128-bit hash is for telling apart very many ordinary inputs. By design, a pair of inputs that's chosen to suit its structure may still collide for about one seed in 2^64.
 
 ## What's proved
+Hashing:
 - The same bytes and seed give the same hash, however the input is divided.
-- Different lists of fields are never fed to the mixer as the same bytes, and a list's hash is the hash of those bytes. As floats, 0.0 and -0.0 are one field, and so are all NaNs.
-- The avalanche report flags an output bit exactly when its bias, for some input bit, is above your limit. That's proved for this package's hash, with any seed. Counting the flips, and the formula that turns a count into a bias, are only tested.
+- Two lists of fields are fed to the mixer as the same bytes exactly when they're equal, and a list's hash is the hash of those bytes. As floats, 0.0 and -0.0 are one field, and so are all NaNs.
 - Hashing bytes, pieces or fields never allocates and never panics.
 - `hash64` is the low half of `hash128`.
 
-## What's only tested
-- The hash's values: against the plain version at every size up to 800 bytes, and against fixed hashes from a separate version in C, up to a stream of 4.3 GB. They've only been run on x86-64.
-- Its quality: the spread of key bits and seed bits on each path, and collisions among counters, names, runs of zeros and keys with two bits set (test/statistics.stet). It hasn't been through SMHasher.
-- The avalanche report's counts, against adding up one flip at a time.
-- The collision report, against comparing every pair of keys, against a plain single pass, and on several cores against a known answer.
+The avalanche check:
+- An output bit is flagged exactly when its bias, for some input bit, is above your limit. That holds for any hash, at any width. `flagged` is in order, with no bit twice.
+- A bias is the difference between the trials in which a bit flipped and those in which it didn't, divided by all the trials. The one that's reported for an output bit is its worst, and the input bit that's named has it.
+- Each count in `flips` is the number of sample keys for which flipping just that input bit flipped that output bit.
 
-The quality checks allocate, and their counters and some of their indexes are checked at run time.
+The collision check:
+- `distinct_keys` and `repeated_keys` are exact, and the two keys of `example` really differ, whatever the hash does.
+- `colliding_pairs` is the number of pairs of distinct keys whose hashes agree in their low `bits` bits. `example` is the first such pair to be complete, and is none only if there's no pair.
+
+Neither check panics unless your hash does, given keys of up to 4 GB for the avalanche check, and fewer than 2^63 colliding pairs. They allocate, so they can run out of memory.
+
+Where those proofs stop:
+- `flips`, `colliding_pairs` and which pair is the example are proved for any hash that keeps no state and uses no ports. For one that does, they're only tested.
+- The collision check is proved for any hash of Text keys, and for the hashes of numbers that test/statistics.stet uses. If a claim of yours relies on either check, `stet prove` proves it again for your keys and your hash, which can take a minute.
+- They assume that a parallel loop gives a plain loop's result, and that std and `random` keep their claims.
+- They're about the source, and not the machine code for each processor.
+
+## What's only tested
+- The hash's values: against the plain version at every size up to 800 bytes, and against fixed hashes from a separate version in C, up to a stream of 4.3 GB.
+- That they're the same on any machine. test/known.stet has hashes from the plain version. test/versions.py runs it with the code for SSE, AVX2 and AVX-512 in turn, and checks which ran. test/targets.sh runs it as JavaScript and as Wasm. The first needs gdb and a processor with AVX-512, the second needs node, and each says if it had to skip. Nothing has been run on arm64.
+- Its quality: the spread of key bits and seed bits on each path, and collisions among counters, names, runs of zeros and keys with two bits set (test/statistics.stet). It hasn't been through SMHasher.
+- That each check calls your hash in order, and the collision check once for each distinct key.
+- The collision check on several cores, against a plain single pass, at the sizes where it starts to divide its work (test/cores.stet).
+- `expected_pairs`, `chance_bias`, and the reports as text.
+
+## What's checked at run time
+- That a limit, a width or a count that you pass is in its type's range, and that `chance_bias` returns such a limit.
+- That the number of colliding pairs fits in an Int.
+- A few of the checks' indexes and sums, which the compiled code still tests though they're proved not to fail.
