@@ -2,6 +2,7 @@
 // keys are fixed, so the results are the same on every run.
 
 import keyhash { Hash128 }
+import random
 import keyhash/quality
 
 type Uneven { what: Text }
@@ -67,8 +68,16 @@ fn check_known_collisions() {
   }
 }
 
+// Random answers are as even as a hash can be. A long key gives them millions of counts in which to
+// be unlucky, and with this seed one of those is 6.2 standard deviations out.
+fn check_perfect_hash() {
+  var rng = random.new(3)
+  check_spread("random answers", 32_768, 250, _ => Hash128 { high: rng.next(), low: rng.next() })
+}
+
 fn main() {
   check_known_collisions()
+  check_perfect_hash()
 
   // These sizes are at the edges of each path.
   for size in [1, 2, 3, 4, 7, 8, 16, 17, 32, 33, 65, 256, 257, 513] {
