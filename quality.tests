@@ -151,6 +151,42 @@ test "it's a usable limit for any sizes, and more samples never raise it" (
   expect 0.0 < chance_bias(key_size, max(a, b)) <= chance_bias(key_size, min(a, b))
 }
 
+// The chance that a fair coin shows a bias above the limit, from the binomial distribution.
+fn chance_of_passing(limit: F64, tosses: Count) -> F64 {
+  var chance = 0.0, log_chance = F64(tosses) * F64(0.5).ln()
+  for heads in 0..=tosses {
+    if F64((heads - (tosses - heads)).abs()) > limit * F64(tosses) { chance += log_chance.exp() }
+    log_chance += (F64(tosses - heads) / F64(heads + 1)).ln()
+  }
+
+  chance
+}
+
+// How many of a report's counts a perfect hash takes past the limit, on average.
+fn false_alarms(limit: F64, key_size: Count, samples: Count) -> F64 {
+  F64(key_size) * 8.0 * 128.0 * chance_of_passing(limit, samples)
+}
+
+type FewSamples = Int where 1 <= it <= 3000
+type Doublings = Int where 0 <= it <= 32
+
+test "it flags a perfect hash in fewer than 1 run in 10,000, however long the keys" (
+  doublings: Doublings,
+  more: u8,
+  samples: FewSamples,
+) {
+  key_size = Count((1 << doublings) + Int(more))
+  expect false_alarms(chance_bias(key_size, samples), key_size, samples) < 0.0001
+}
+
+test "and it isn't much higher than that takes" {
+  key_size = Count(each(4, 32, 33, 1024, 1 << 20, 1 << 32))
+  samples = Count(each(200, 10_000))
+  limit = chance_bias(key_size, samples)
+  expect false_alarms(limit, key_size, samples) < 0.0001
+  expect false_alarms(0.85 * limit, key_size, samples) > 0.0001
+}
+
 test "repeated keys aren't collisions" {
   words: List<Text> = ["ant", "ant", "bee", "cat", "bee", "newt"]
   report = collisions(words, bits: 4, word => Hash128 { high: 0, low: u64(word.size) })
