@@ -40,7 +40,7 @@ fn main() {
 
 - `hash64` is the low half of `hash128`. A hasher gives either at any time, and can carry on afterward.
 - A field is `:text`, `:bytes`, `:int`, `:unsigned`, `:float`, `:bool` or `:absent`. For a list inside a key, add its size and then its items.
-- A bias is 0 if an output bit flips in half of the trials, and 1 if it always or never does. A finite sample always shows some, so pick a limit of at least `quality.chance_bias(key_size, samples)`. That's 0.06 for the default 10,000 samples, with keys of four bytes or more.
+- A bias is 0 if an output bit flips in half of the trials, and 1 if it always or never does. A finite sample always shows some, so pick a limit of at least `quality.chance_bias(key_size, samples)`. A perfect hash goes above that in fewer than 1 run in 10,000. For the default 10,000 samples it's 0.06 with keys of 4 to 32 bytes, and 0.066 with keys of 1 KB. With fewer than 100 samples it may be 1, which flags nothing.
 
 demo/main.stet is a longer tour, bench/main.stet times the hash at each size, and bench/load.stet times a data service's work. Build any of them as in `stet build demo/main.stet -o tmp/demo`.
 
@@ -101,7 +101,8 @@ Where those proofs stop:
 - Its quality: the spread of key bits and seed bits on each path, and collisions among counters, names, runs of zeros and keys with two bits set (test/statistics.stet). It hasn't been through SMHasher.
 - That each check calls your hash in order, and the collision check once for each distinct key.
 - The collision check on several cores, against a plain single pass, at the sizes where it starts to divide its work (test/cores.stet).
-- `expected_pairs`, `chance_bias`, and the reports as text.
+- `chance_bias`, against the exact odds for independent trials. Its allowance for keys of a few bytes, which the samples repeat, is an estimate.
+- `expected_pairs`, and the reports as text.
 
 ## What's checked at run time
 - That a limit, a width or a count that you pass is in its type's range, and that `chance_bias` returns such a limit.

@@ -276,13 +276,19 @@ inline fn move_flip(edit flipped: [u8], key: [u8], at: Int, bit: Int, two_bytes:
   proof high_byte_is_flipped(two_bytes, bit)
 }
 
-// Returns a bias that a perfect hash is very unlikely to pass by chance, which makes it a sensible
-// limit. It is six standard deviations. More samples lower it, but one or two bytes have so few
-// values that even a perfect hash is uneven over all of them.
+// Returns a bias that a perfect hash goes above in fewer than 1 run in 10,000, which makes it a
+// sensible limit. More samples lower it, but one or two bytes have so few values that even a
+// perfect hash is uneven over all of them.
+//
+// Careful: with fewer than 100 samples it may be 1, and that limit flags nothing.
 pub fn chance_bias(key_size: Count, samples: Count = 10_000) -> BiasLimit {
   pairs_of_keys = F64(2.0).pow(8.0 * F64(key_size) - 1.0)
   deviation = (1.0 / F64(samples) + 1.0 / pairs_of_keys).sqrt()
-  BiasLimit.of(min(6.0 * deviation, 1.0)) else panic("a square root isn't negative")
+
+  // Six deviations are enough for 32 bytes. A longer key has more counts that could be unlucky, so
+  // each has to be that much less likely to, and the odds of z deviations fall as e^(-z^2 / 2).
+  deviations = (36.0 + 2.0 * max(F64(key_size) / 32.0, 1.0).ln()).sqrt()
+  BiasLimit.of(min(deviations * deviation, 1.0)) else panic("a square root isn't negative")
 }
 
 fn judge(

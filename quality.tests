@@ -141,6 +141,8 @@ test "the bias that chance explains" {
   expect chance_bias(16, 10_000).to_fixed(3) == "0.060"
   expect chance_bias(1, 1_000_000).to_fixed(2) == "0.53"
   expect chance_bias(1 << 40, 1) == 1.0
+  expect chance_bias(1024, 10_000).to_fixed(3) == "0.066"
+  expect chance_bias(1, 100) < 1.0 and chance_bias(1 << 32, 100) < 1.0
 }
 
 test "it's a usable limit for any sizes, and more samples never raise it" (
