@@ -1,6 +1,7 @@
 # Notes
 
 ## Open questions
+- **Is the hash strong enough for long input that an opponent chooses?** Some pairs of long inputs that differ in four bits collide, in all 128 bits, for about one seed in 2^57. That's too rare to meet by accident, but it's an exception to rule 6. The hash is left as it is, since stronger lanes would change every stored hash of more than 256 bytes, against rule 5. If it's to change, that's cheapest before anyone stores one.
 - **What is an output bit's bias?** SPEC.md doesn't say. Here it is the worst over all input bits, and not their average, since an average hides a bit that always follows one input bit and never follows another. A bias that equals the limit doesn't pass it.
 - **Are 0.0 and -0.0 different fields?** Here they are the same field, since they're equal as keys. So are all NaNs.
 

@@ -69,7 +69,7 @@ Those are from a 2.1 GHz Xeon with AVX-512, and with AVX2 alone they're up to 15
 
 A hasher takes 1.9 KB. The collision check takes about 40 bytes for each key, however long the keys are, and its threads add about 1 MB to a program that calls it.
 
-The 128-bit hash is for telling apart very many ordinary inputs. By design, a pair of inputs that's chosen to suit its structure may still collide for about one seed in 2^64.
+The 128-bit hash is for telling apart very many ordinary inputs. A pair that's chosen to suit its structure does far worse than 128 bits suggest. The worst that's known is two inputs of 513 bytes, which differ in four bits and collide for about one seed in 2^57 (keyhash.tests). Nothing rules out a worse one.
 
 ## What's proved
 Hashing:

@@ -54,6 +54,19 @@ test "the hashes of known inputs stay the same" {
   for (size, seed, digits) in known { expect "{hash128(bytes[..size], seed)}" == digits }
 }
 
+// Each flipped bit cancels the one before it in the next lane, which leaves two products to be
+// lucky in lane 7. In a run of zeros they are for 143 seeds, since the low three bits of a new
+// lane's back word don't depend on the seed, and a product's low half is 0 for 17 in 2^32 words.
+test "the worst pair that's known collides for some seeds, as README.md warns" {
+  zeros = List.filled(513, u8(0))
+  var flipped = copy zeros
+  for at in [63, 159, 383, 479] { flipped[at] = 0x80 }
+
+  unlucky: List<u64> = [0xe2b7_c604_ea39_0953, 0xa218_d610_ea39_0953, 0x6272_6e69_4a39_0953]
+  for seed in unlucky { expect hash128(zeros, seed) == hash128(flipped, seed) }
+  expect hash64(zeros) != hash64(flipped)
+}
+
 test "a 128-bit hash prints and sorts as one number" {
   expect "{Hash128 { high: 1, low: 0xab }}" == "000000000000000100000000000000ab"
   expect Hash128 { high: 0, low: 9 } < Hash128 { high: 1, low: 0 }
