@@ -77,6 +77,7 @@ Hashing:
 - Two lists of fields are fed to the mixer as the same bytes exactly when they're equal, and a list's hash is the hash of those bytes. As floats, 0.0 and -0.0 are one field, and so are all NaNs.
 - Hashing bytes, pieces or fields never allocates and never panics.
 - `hash64` is the low half of `hash128`.
+- The branch-free code for 8 to 32 bytes mixes the same words as a plain `if` on the size would.
 
 The avalanche check:
 - An output bit is flagged exactly when its bias, for some input bit, is above your limit. That holds for any hash, at any width. `flagged` is in order, with no bit twice.

@@ -71,6 +71,12 @@ pub inline fn mix_tail(tail: [u8], total_size: u64, seed: u64) -> Mixer {
 // here only chooses between numbers.
 inline fn mix_in_one_chain(bytes: [u8], start: Mixer) -> Mixer {
   require 8 <= bytes.size <= 32
+  claim result
+    == if bytes.size <= 16 {
+      start.mix(bytes.load_le64(0), bytes.load_le64(bytes.size - 8))
+    } else {
+      start.mix_16_bytes(bytes, 0).mix_16_bytes(bytes, bytes.size - 16)
+    }
 
   needs_two = bytes.size > 16
   first = start.mix(bytes.load_le64(0), bytes.load_le64(if needs_two { 8 } else { 0 }))
