@@ -40,6 +40,7 @@ fn main() {
 
 - `hash64` is the low half of `hash128`. A hasher gives either at any time, and can carry on afterward.
 - A field is `:text`, `:bytes`, `:int`, `:unsigned`, `:float`, `:bool` or `:absent`. For a list inside a key, add its size and then its items.
+- The collision check takes any key that a Set can hold, which rules out floats and so `Field`s. For a key of several fields, pass records or tuples, and make the fields in your hash.
 - A bias is 0 if an output bit flips in half of the trials, and 1 if it always or never does. A finite sample always shows some, so pick a limit of at least `quality.chance_bias(key_size, samples)`. A perfect hash goes above that in fewer than 1 run in 10,000. For the default 10,000 samples it's 0.06 with keys of 4 to 32 bytes, and 0.066 with keys of 1 KB. With fewer than 100 samples it may be 1, which flags nothing.
 
 demo/main.stet is a longer tour, bench/main.stet times the hash at each size, and bench/load.stet times a data service's work. Build any of them as in `stet build demo/main.stet -o tmp/demo`.
@@ -69,7 +70,7 @@ Those are from a 2.1 GHz Xeon with AVX-512, and with AVX2 alone they're up to 15
 
 A hasher takes 1.9 KB. The collision check takes about 40 bytes for each key, however long the keys are, and its threads add about 1 MB to a program that calls it.
 
-The 128-bit hash is for telling apart very many ordinary inputs. A pair that's chosen to suit its structure does far worse than 128 bits suggest. The worst that's known is two inputs of 513 bytes, which differ in four bits and collide for about one seed in 2^57 (keyhash.tests). Nothing rules out a worse one.
+The 128-bit hash is for telling apart very many ordinary inputs. A pair that's chosen to suit its structure does far worse than 128 bits suggest. The worst that's known is two inputs of 513 bytes, which differ in four bits and collide for about one seed in 2^57 (keyhash.tests). Nothing rules out a worse one. Nor does a seed keep chosen keys apart from those of another seed: for keys of 16 bytes, changing the seed is the same as flipping a fixed set of their bits.
 
 ## What's proved
 Hashing:
@@ -100,6 +101,7 @@ Where those proofs stop:
 - The hash's values: against the plain version at every size up to 800 bytes, and against fixed hashes from a separate version in C, up to a stream of 4.3 GB.
 - That they're the same on any machine. test/known.stet has hashes from the plain version. test/versions.py runs it with the code for SSE, AVX2 and AVX-512 in turn, and checks which ran. test/targets.sh runs it as JavaScript and as Wasm. The first needs gdb and a processor with AVX-512, the second needs node, and each says if it had to skip. Nothing has been run on arm64.
 - Its quality: the spread of key bits and seed bits on each path, and collisions among counters, names, runs of zeros and keys with two bits set (test/statistics.stet). It hasn't been through SMHasher.
+- That the avalanche check draws a new random key for each sample. The proof of `flips` holds for whichever keys it draws.
 - That each check calls your hash in order, and the collision check once for each distinct key.
 - The collision check on several cores, against a plain single pass, at the sizes where it starts to divide its work (test/cores.stet).
 - `chance_bias`, against the exact odds for independent trials. Its allowance for keys of a few bytes, which the samples repeat, is an estimate.

@@ -28,7 +28,7 @@ Hash128 is Shown {
   fn text(self) -> Text { @high.hex(16) + @low.hex(16) }
 }
 
-// Returns the 64-bit hash of some bytes or text. Each seed gives an unrelated hash function.
+// Returns the 64-bit hash of some bytes or text. Each seed gives a key an unrelated hash.
 pub inline fn hash64(bytes: [u8], seed: u64 = 0) -> u64 {
   claim never allocates
 
