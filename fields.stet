@@ -16,8 +16,8 @@ must not panic
 
 import ./keyhash { Hash128 }
 
-// For a list inside a key, add its size as an `int`, and then its items. `absent` is for an
-// optional that has no value. As floats, 0.0 and -0.0 are the same field, and so are all NaNs.
+// `absent` is for an optional that has no value. As floats, 0.0 and -0.0 are the same field, and so
+// are all NaNs. For a key that holds a list, a set or a map, see nested.stet.
 pub type Field =
   | absent
   | bool(Bool)
@@ -90,7 +90,7 @@ pub inline fn hash128(fields: [Field], seed: u64 = 0) -> Hash128 {
   hasher.hash128()
 }
 
-// Takes fields one at a time. It has no way to add bare bytes, which could pass for other fields.
+// Takes fields one at a time. A caller can't add bare bytes, which could pass for other fields.
 pub type Hasher { stream: keyhash.Hasher }
 
 // All that has been fed to the mixer.
@@ -128,6 +128,13 @@ pub inline fn Hasher.add_all(edit self, fields: [Field]) {
 
     @add(field)
   }
+}
+
+// Adds bytes as they are, which is how a group is fed.
+internal inline fn Hasher.add_encoded(edit self, bytes: [u8]) {
+  claim @fed() == (old self).fed() + bytes and @seed() == (old self).seed()
+
+  @stream.add(bytes)
 }
 
 // Returns the 64-bit hash of the fields so far. More can be added afterward.
