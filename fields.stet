@@ -160,7 +160,7 @@ pub inline fn Hasher.hash128(self) -> Hash128 {
 }
 
 // These numbers are part of the hash's definition.
-inline fn Field.tag(self) -> u8 {
+internal inline fn Field.tag(self) -> u8 {
   match self {
     :absent => 0
     :bool(_) => 1
@@ -172,7 +172,7 @@ inline fn Field.tag(self) -> u8 {
   }
 }
 
-inline fn Field.word(self) -> u64 {
+internal inline fn Field.word(self) -> u64 {
   match self {
     :absent => 0
     :bool(value) => if value { 1 } else { 0 }
@@ -185,7 +185,7 @@ inline fn Field.word(self) -> u64 {
   }
 }
 
-inline fn Field.contents(self) -> [u8] {
+internal inline fn Field.contents(self) -> [u8] {
   match self {
     :text(text) => text.bytes
     :bytes(bytes) => bytes

@@ -1,4 +1,9 @@
-// Hashes a key that holds lists as well as fields.
+// Hashes a key that holds lists, sets and maps as well as fields.
+//
+//     var room = [u8(0); 1024]
+//     id = nested.hash64([:text("article"), :set([:text("news"), :text("art")])], edit room)
+//
+// Hashing never allocates, so the caller lends the room in which sets and maps are sorted.
 //
 // A field reaches the mixer just as in fields.stet, so a flat key has the same hash in both. A
 // group is a byte for its kind, then what it holds, and then a byte that ends it.
@@ -7,24 +12,111 @@ pub module
 
 must not panic
 
+part writing
+
 import ./fields { Field }
+import ./frames
 import ./keyhash { Hash128 }
+import ./stream
 
 // These numbers are part of the hash's definition. Those below them are for fields.
 const list_tag: u8 = 7
+const set_tag: u8 = 8
+const map_tag: u8 = 9
 const end_tag: u8 = 10
 
+// How many groups a value may have inside one another. Each takes some of the stack.
+pub const depth_limit = 128
+
+// A field, or a group of values. It only borrows what it holds, so one that's written out in the
+// code needs no allocation.
+pub type Value =
+  | absent
+  | bool(Bool)
+  | int(Int)
+  | unsigned(u64)
+  | float(F64)
+  | text(Str)
+  | bytes([u8])
+  // Order and repeats count.
+  | list([Value])
+  // Neither order nor repeats count.
+  | set([Value])
+  // A set of entries, each a name and a value. One name with two values is two entries.
+  | map([(Value, Value)])
+
+pub fn Value.of(field: Field) -> Value {
+  claim result.field() is some(same) and identical(same, field)
+
+  match field {
+    :absent => :absent
+    :bool(value) => :bool(value)
+    :int(value) => :int(value)
+    :unsigned(value) => :unsigned(value)
+    :float(value) => :float(value)
+    :text(text) => :text(text)
+    :bytes(bytes) => :bytes(bytes)
+  }
+}
+
+// The field that this is, if it's one.
+pub inline fn Value.field(self) -> Field? {
+  match self {
+    :absent => :absent
+    :bool(value) => :bool(value)
+    :int(value) => :int(value)
+    :unsigned(value) => :unsigned(value)
+    :float(value) => :float(value)
+    :text(text) => :text(text)
+    :bytes(bytes) => :bytes(bytes)
+    :list(_) | :set(_) | :map(_) => none
+  }
+}
+
 // Why a key wasn't hashed. A call that's refused leaves its hasher as it was.
-pub type Refusal = too_deep | unfinished_list | no_list_to_end
+pub type Refusal =
+  | too_deep
+  | too_little_room(needed: Size)
+  // It needs more room than a slice can have.
+  | too_large
+  | unfinished_list
+  | no_list_to_end
 
 Refusal is Shown {
   fn text(self) -> Text {
     match self {
-      :too_deep => "the key's groups are nested too deeply"
+      :too_deep => "the key's groups are nested more than {depth_limit} deep"
+      :too_little_room(needed) => "the key's sets and maps need {needed} bytes of room"
+      :too_large => "the key has a set or a map that's too large to sort"
       :unfinished_list => "a list was begun and not ended"
       :no_list_to_end => "a list was ended that wasn't begun"
     }
   }
+}
+
+// Returns the 64-bit hash of a key. It overwrites `room`, which needs `room_for(key)` bytes.
+pub fn hash64(key: [Value], edit room: [u8], seed: u64 = 0) -> u64 fails Refusal {
+  claim never allocates
+
+  var hasher = Hasher(seed)
+  hasher.add_values(key, edit room)
+  hasher.hash64()
+}
+
+// Returns the 128-bit hash of a key. It overwrites `room`, which needs `room_for(key)` bytes.
+pub fn hash128(key: [Value], edit room: [u8], seed: u64 = 0) -> Hash128 fails Refusal {
+  claim never allocates
+
+  var hasher = Hasher(seed)
+  hasher.add_values(key, edit room)
+  hasher.hash128()
+}
+
+// How many bytes of room it takes to hash a key, which is 0 if it has no set or map.
+pub fn room_for(key: [Value]) -> Size fails Refusal {
+  claim never allocates
+
+  room_to_feed(key, depth_limit)
 }
 
 // Takes a key one part at a time. A list can come item by item, without being counted or held:
@@ -68,6 +160,22 @@ pub inline fn Hasher.add(edit self, field: Field) {
   claim never allocates
 
   @flat.add(field)
+}
+
+// Adds a field or a whole group. It overwrites `room`, which needs `room_for([value])` bytes.
+pub fn Hasher.add_value(edit self, value: Value, edit room: [u8]) fails Refusal {
+  claim never allocates
+
+  @add_values([value], edit room)
+}
+
+// Adds each of the values in turn, or none of them if one is refused.
+pub fn Hasher.add_values(edit self, values: [Value], edit room: [u8]) fails Refusal {
+  claim never allocates
+
+  needed = room_for(values)
+  if needed > room.size { fail :too_little_room(needed) }
+  feed(edit @flat, values, depth_limit, edit room)
 }
 
 // Begins a list, whose items are all that's added until its `end_list`.
