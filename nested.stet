@@ -14,6 +14,7 @@ must not panic
 
 part writing
 
+import ./documents { Document }
 import ./fields { Field }
 import ./frames
 import ./keyhash { Hash128 }
@@ -29,7 +30,7 @@ const end_tag: u8 = 10
 pub const depth_limit = 128
 
 // A field, or a group of values. It only borrows what it holds, so one that's written out in the
-// code needs no allocation.
+// code needs no allocation. For one whose shape isn't known until run time, see documents.stet.
 pub type Value =
   | absent
   | bool(Bool)
@@ -44,6 +45,8 @@ pub type Value =
   | set([Value])
   // A set of entries, each a name and a value. One name with two values is two entries.
   | map([(Value, Value)])
+  // The same as the value that it was made of.
+  | document(read Document)
 
 pub fn Value.of(field: Field) -> Value {
   claim result.field() is some(same) and identical(same, field)
@@ -59,7 +62,7 @@ pub fn Value.of(field: Field) -> Value {
   }
 }
 
-// The field that this is, if it's one.
+// The field that this is, unless it's a group or a document.
 pub inline fn Value.field(self) -> Field? {
   match self {
     :absent => :absent
@@ -69,7 +72,7 @@ pub inline fn Value.field(self) -> Field? {
     :float(value) => :float(value)
     :text(text) => :text(text)
     :bytes(bytes) => :bytes(bytes)
-    :list(_) | :set(_) | :map(_) => none
+    :list(_) | :set(_) | :map(_) | :document(_) => none
   }
 }
 
@@ -117,6 +120,13 @@ pub fn room_for(key: [Value]) -> Size fails Refusal {
   claim never allocates
 
   room_to_feed(key, depth_limit)
+}
+
+// The bytes that a value is fed as. Unlike hashing, this allocates.
+internal fn Value.to_bytes(self) -> List<u8> fails Refusal {
+  var room = List.filled(2 * measure(self, depth_limit), u8(0))
+  size = write(self, depth_limit, edit room)
+  copy room[..size]
 }
 
 // Takes a key one part at a time. A list can come item by item, without being counted or held:

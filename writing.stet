@@ -38,6 +38,7 @@ fn measure(value: Value, levels: Levels) -> HalfRoom fails Refusal {
   decreases levels
 
   if value.field() is some(field) { return half_room(stream.header_size + field.contents().size) }
+  if value is :document(document) { return half_room(document.bytes.size) }
   inner = one_deeper(levels)
   var size: HalfRoom = 2
   match value {
@@ -68,6 +69,7 @@ fn feed(edit flat: fields.Hasher, values: [Value], levels: Levels, edit room: [u
         size = write(value, levels, edit room)
         flat.add_encoded(room[..size])
       }
+      :document(document) => flat.add_encoded(document.bytes)
       else => flat.add(value.field() else never)
     }
   }
@@ -81,6 +83,10 @@ fn write(value: Value, levels: Levels, edit room: [u8]) -> Size {
     :list(items) => enclose(list_tag, write_items(items, levels - 1, edit room[1..]), edit room)
     :set(members) => enclose(set_tag, write_members(members, levels - 1, edit room[1..]), edit room)
     :map(entries) => enclose(map_tag, write_entries(entries, levels - 1, edit room[1..]), edit room)
+    :document(document) => {
+      room[..document.bytes.size].copy_from(document.bytes)
+      document.bytes.size
+    }
     else => write_field(value.field() else never, edit room)
   }
 }
