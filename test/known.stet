@@ -1,8 +1,9 @@
-// Checks that the built code gives the known answers in every function that uses vectors.
-// versions.py runs it again as other processors would.
+// Checks that the built code gives the known answers in every function that uses vectors, and for
+// groups. versions.py runs it again as other processors would.
 
 import keyhash { Hash128 }
 import keyhash/fields
+import keyhash/nested { Value }
 import keyhash/quality
 
 data Wrong { what: Text }
@@ -57,6 +58,25 @@ fn check_hashes() {
   }
 }
 
+fn inside_sets(value: Value, depth: Int) -> Hash128 fails nested.Refusal {
+  decreases depth
+
+  key = [value]
+  if depth > 0 { return inside_sets(:set(key), depth - 1) }
+  var room = List.filled(nested.room_for(key), u8(0))
+  nested.hash128(key, edit room)
+}
+
+// Every target has to sort bytes as unsigned, agree on NaN, and have the stack for the deepest key.
+fn check_groups() {
+  members: List<Value> = [:float(F64.from_bits(u64.max_value())), :int(0x80), :int(1), :int(0x80)]
+  nan = [u8(4), 0, 0, 0, 0, 0, 0, 0xf8, 0x7f]
+  encoded = concat([[8; 128], [2], u64(1).le_bytes(), [2], u64(0x80).le_bytes(), nan, [10; 128]])
+  if inside_sets(:set(members), 127) != keyhash.hash128(encoded) {
+    fail Wrong { what: "sets that are 128 deep" }
+  }
+}
+
 // This hash is a key's first 16 bytes, so each of their bits always flips one bit, and no other.
 fn check_counters() {
   report = quality.avalanche(17, 0.5, samples: 1001, key => {
@@ -74,5 +94,6 @@ fn check_counters() {
 
 fn main() {
   check_hashes()
+  check_groups()
   check_counters()
 }
