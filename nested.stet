@@ -12,11 +12,11 @@ pub module
 
 must not panic
 
-part writing
+part writing, proofs/writing
 
 import ./documents { Document }
 import ./fields { Field }
-import ./frames
+import ./frames { in_order, joined }
 import ./keyhash { Hash128 }
 import ./stream
 
@@ -76,6 +76,61 @@ pub inline fn Value.field(self) -> Field? {
   }
 }
 
+// The bytes that a value is fed to the mixer as.
+pub spec fn Value.encoded(self) -> [u8] {
+  match self {
+    :list(items) => [list_tag] + joined(items.map(item => item.encoded())) + [end_tag]
+    :set(members) => [set_tag] + joined(in_order(members.map(item => item.encoded()))) + [end_tag]
+    :map(entries) => {
+      pairs = entries.map(entry => entry.0.encoded() + entry.1.encoded())
+      [map_tag] + joined(in_order(pairs)) + [end_tag]
+    }
+    :document(document) => document.bytes
+    else => (@field() else never).encoded()
+  }
+}
+
+// The bytes that a key is fed to the mixer as.
+pub spec fn encoded(key: [Value]) -> [u8] { joined(key.map(item => item.encoded())) }
+
+// Whether a value has no more than `levels` groups inside one another.
+pub spec fn Value.is_within(self, levels: Int) -> Bool {
+  match self {
+    :list(items) | :set(items) => levels > 0 and every item in items { item.is_within(levels - 1) }
+    :map(entries) => levels > 0 and every entry in entries {
+      entry.0.is_within(levels - 1) and entry.1.is_within(levels - 1)
+    }
+    else => true
+  }
+}
+
+// A value's size with all its repeats, and 8 more bytes for each member or entry.
+pub spec fn Value.unsorted_size(self) -> Int {
+  claim result >= 0
+
+  match self {
+    :list(items) => 2 + items.sum(item => item.unsorted_size())
+    :set(members) => 2 + members.sum(member => 8 + member.unsorted_size())
+    :map(entries) => 2 + entries.sum(entry => 8 + entry.0.unsorted_size() + entry.1.unsorted_size())
+    :document(document) => document.bytes.size
+    else => (@field() else never).encoded().size
+  }
+}
+
+// Whether so many bytes are room enough for a value.
+pub spec fn Value.fits_in(self, room: Int) -> Bool {
+  match self {
+    :list(items) => every item in items { item.fits_in(room) }
+    :set(_) | :map(_) => 2 * @unsorted_size() <= room
+    else => true
+  }
+}
+
+// Whether a key is hashed, given so many bytes of room. Any other is refused.
+pub spec fn is_accepted(key: [Value], room: Int) -> Bool {
+  every value in key { value.is_within(depth_limit) and value.fits_in(room) }
+}
+
 // Why a key wasn't hashed. A call that's refused leaves its hasher as it was.
 pub type Refusal =
   | too_deep
@@ -99,6 +154,13 @@ Refusal is Shown {
 
 // Returns the 64-bit hash of a key. It overwrites `room`, which needs `room_for(key)` bytes.
 pub fn hash64(key: [Value], edit room: [u8], seed: u64 = 0) -> u64 fails Refusal {
+  claim succeeds == is_accepted(key, room.size)
+  claim if succeeds {
+    every bytes: [u8] {
+      if bytes == encoded(key) { result == keyhash.hash64(bytes, seed) }
+    }
+  }
+
   claim never allocates
 
   var hasher = Hasher(seed)
@@ -108,6 +170,13 @@ pub fn hash64(key: [Value], edit room: [u8], seed: u64 = 0) -> u64 fails Refusal
 
 // Returns the 128-bit hash of a key. It overwrites `room`, which needs `room_for(key)` bytes.
 pub fn hash128(key: [Value], edit room: [u8], seed: u64 = 0) -> Hash128 fails Refusal {
+  claim succeeds == is_accepted(key, room.size)
+  claim if succeeds {
+    every bytes: [u8] {
+      if bytes == encoded(key) { result == keyhash.hash128(bytes, seed) }
+    }
+  }
+
   claim never allocates
 
   var hasher = Hasher(seed)
@@ -117,13 +186,28 @@ pub fn hash128(key: [Value], edit room: [u8], seed: u64 = 0) -> Hash128 fails Re
 
 // How many bytes of room it takes to hash a key, which is 0 if it has no set or map.
 pub fn room_for(key: [Value]) -> Size fails Refusal {
+  claim every room in 0..=Size.max_items() {
+    is_accepted(key, room) == (succeeds and result <= room)
+  }
+
   claim never allocates
+
+  prove every value in key {
+    every room in 0..=1 << 48 {
+      if value.fits_in(room) { value.fits_in(1 << 48) }
+    }
+  } by {
+    more_room_is_enough(value, room, 1 << 48)
+  }
 
   room_to_feed(key, depth_limit)
 }
 
 // The bytes that a value is fed as. Unlike hashing, this allocates.
 internal fn Value.to_bytes(self) -> List<u8> fails Refusal {
+  claim succeeds == (@is_within(depth_limit) and 2 * @unsorted_size() <= Size.max_items())
+  claim if succeeds { result == @encoded() }
+
   var room = List.filled(2 * measure(self, depth_limit), u8(0))
   size = write(self, depth_limit, edit room)
   copy room[..size]
@@ -174,6 +258,9 @@ pub inline fn Hasher.add(edit self, field: Field) {
 
 // Adds a field or a whole group. It overwrites `room`, which needs `room_for([value])` bytes.
 pub fn Hasher.add_value(edit self, value: Value, edit room: [u8]) fails Refusal {
+  claim succeeds == is_accepted([value], room.size)
+  claim @fed() == (old self).fed() + if succeeds { value.encoded() } else { [] }
+  claim @seed() == (old self).seed() and @open_lists == old @open_lists
   claim never allocates
 
   @add_values([value], edit room)
@@ -181,6 +268,9 @@ pub fn Hasher.add_value(edit self, value: Value, edit room: [u8]) fails Refusal 
 
 // Adds each of the values in turn, or none of them if one is refused.
 pub fn Hasher.add_values(edit self, values: [Value], edit room: [u8]) fails Refusal {
+  claim succeeds == is_accepted(values, room.size)
+  claim @fed() == (old self).fed() + if succeeds { encoded(values) } else { [] }
+  claim @seed() == (old self).seed() and @open_lists == old @open_lists
   claim never allocates
 
   needed = room_for(values)

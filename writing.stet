@@ -20,9 +20,14 @@ inline fn half_room(size: Int) -> HalfRoom fails Refusal { HalfRoom.of(size) els
 // Each outermost set or map has all the room to itself, so the largest decides how much is needed.
 fn room_to_feed(values: [Value], levels: Levels) -> Size fails Refusal {
   decreases levels
+  claim succeeds == every value in values { value.is_within(levels) and value.fits_in(1 << 48) }
+  claim if succeeds { result <= 1 << 48 and is_least_room(values, result) }
 
   var most: Size = 0
-  for value in values {
+  for at, value in values {
+    invariant every done in values[..at] { done.is_within(levels) and done.fits_in(1 << 48) }
+    invariant most <= 1 << 48 and is_least_room(values[..at], most)
+
     match value {
       :list(items) => most = max(most, room_to_feed(items, one_deeper(levels)))
       :set(_) | :map(_) => most = max(most, 2 * measure(value, levels))
@@ -36,17 +41,30 @@ fn room_to_feed(values: [Value], levels: Levels) -> Size fails Refusal {
 // How many bytes a value would take with all its repeats, and each member or entry in a frame.
 fn measure(value: Value, levels: Levels) -> HalfRoom fails Refusal {
   decreases levels
+  claim succeeds == (value.is_within(levels) and value.unsorted_size() <= 1 << 47)
+  claim if succeeds { result == value.unsorted_size() }
 
   if value.field() is some(field) { return half_room(stream.header_size + field.contents().size) }
   if value is :document(document) { return half_room(document.bytes.size) }
   inner = one_deeper(levels)
   var size: HalfRoom = 2
   match value {
-    :list(items) => for item in items { size = half_room(size + measure(item, inner)) }
-    :set(members) => for member in members {
+    :list(items) => for at, item in items {
+      invariant size == 2 + items_size(items[..at])
+      invariant every done in items[..at] { done.is_within(inner) }
+
+      size = half_room(size + measure(item, inner))
+    }
+    :set(members) => for at, member in members {
+      invariant size == 2 + members_size(members[..at])
+      invariant every done in members[..at] { done.is_within(inner) }
+
       size = half_room(size + frames.header_size + measure(member, inner))
     }
-    :map(entries) => for (name, held) in entries {
+    :map(entries) => for at, (name, held) in entries {
+      invariant size == 2 + entries_size(entries[..at])
+      invariant every done in entries[..at] { done.0.is_within(inner) and done.1.is_within(inner) }
+
       size = half_room(size + frames.header_size + measure(name, inner) + measure(held, inner))
     }
     else => never
@@ -56,9 +74,15 @@ fn measure(value: Value, levels: Levels) -> HalfRoom fails Refusal {
 }
 
 fn feed(edit flat: fields.Hasher, values: [Value], levels: Levels, edit room: [u8]) {
+  proved require every value in values { value.is_within(levels) and value.fits_in(room.size) }
   decreases levels
+  claim flat.fed() == (old flat).fed() + encoded(values) and flat.seed() == (old flat).seed()
 
-  for value in values {
+  for at, value in values {
+    invariant flat.fed() + encoded(values[at..]) == (old flat).fed() + encoded(values)
+    invariant flat.seed() == (old flat).seed()
+
+    proof first_value_comes_first(values[at..])
     match value {
       :list(items) => {
         flat.add_encoded([list_tag])
@@ -77,7 +101,9 @@ fn feed(edit flat: fields.Hasher, values: [Value], levels: Levels, edit room: [u
 
 // Writes a value's bytes at the start of `room`, and returns how many there are.
 fn write(value: Value, levels: Levels, edit room: [u8]) -> Size {
+  proved require value.is_within(levels) and 2 * value.unsorted_size() <= room.size
   decreases 2 * levels
+  claim result <= value.unsorted_size() and room[..result] == value.encoded()
 
   match value {
     :list(items) => enclose(list_tag, write_items(items, levels - 1, edit room[1..]), edit room)
@@ -92,6 +118,9 @@ fn write(value: Value, levels: Levels, edit room: [u8]) -> Size {
 }
 
 fn write_field(field: Field, edit room: [u8]) -> Size {
+  require stream.header_size + field.contents().size <= room.size
+  claim result <= room.size and room[..result] == field.encoded()
+
   size = stream.header_size + field.contents().size
   room[0] = field.tag()
   room.store_le64(1, field.word())
@@ -101,39 +130,72 @@ fn write_field(field: Field, edit room: [u8]) -> Size {
 
 // Puts a group's first and last bytes around the `size` bytes that it holds.
 fn enclose(tag: u8, size: Size, edit room: [u8]) -> Size {
+  require size + 2 <= room.size
+  claim result == size + 2 and room[..result] == [tag] + (old room)[1..size + 1] + [end_tag]
+
   room[0] = tag
   room[size + 1] = end_tag
   size + 2
 }
 
 fn write_items(items: [Value], levels: Levels, edit room: [u8]) -> Size {
+  proved require every item in items { item.is_within(levels) }
+  proved require 2 * items_size(items) <= room.size
   decreases 2 * levels + 1
+  claim result <= items_size(items) and room[..result] == encoded(items)
 
   var size: Size = 0
-  for item in items { size += write(item, levels, edit room[size..]) }
+  for at, item in items {
+    invariant size + items_size(items[at..]) <= items_size(items)
+    invariant room[..size] + encoded(items[at..]) == encoded(items)
+
+    proof first_value_comes_first(items[at..])
+    size += write(item, levels, edit room[size..])
+  }
+
   size
 }
 
 fn write_members(members: [Value], levels: Levels, edit room: [u8]) -> Size {
+  proved require every member in members { member.is_within(levels) }
+  proved require 2 * members_size(members) <= room.size
   decreases 2 * levels + 1
+  claim result <= members_size(members)
+  claim room[..result] == joined(in_order(each_encoded(members)))
 
   var size: Size = 0
-  for member in members {
+  for at, member in members {
+    invariant size + members_size(members[at..]) <= members_size(members)
+    invariant frames.is_framed(room[..size])
+    invariant frames.strings_in(room[..size]) == each_encoded(members)[..at]
+
+    spec done = room[..size]
     written = write(member, levels, edit room[size + frames.header_size..])
     size += frames.close(edit room[size..], written)
+    proof frames.runs_join(done, room[done.size..size], room[..size])
   }
 
   frames.sort(edit room, size, members.size)
 }
 
 fn write_entries(entries: [(Value, Value)], levels: Levels, edit room: [u8]) -> Size {
+  proved require every entry in entries { entry.0.is_within(levels) and entry.1.is_within(levels) }
+  proved require 2 * entries_size(entries) <= room.size
   decreases 2 * levels + 1
+  claim result <= entries_size(entries)
+  claim room[..result] == joined(in_order(each_entry_encoded(entries)))
 
   var size: Size = 0
-  for (name, value) in entries {
+  for at, (name, value) in entries {
+    invariant size + entries_size(entries[at..]) <= entries_size(entries)
+    invariant frames.is_framed(room[..size])
+    invariant frames.strings_in(room[..size]) == each_entry_encoded(entries)[..at]
+
+    spec done = room[..size]
     name_size = write(name, levels, edit room[size + frames.header_size..])
     value_size = write(value, levels, edit room[size + frames.header_size + name_size..])
     size += frames.close(edit room[size..], name_size + value_size)
+    proof frames.runs_join(done, room[done.size..size], room[..size])
   }
 
   frames.sort(edit room, size, entries.size)

@@ -58,7 +58,7 @@ fn check_hashes() {
   }
 }
 
-fn inside_sets(value: Value, depth: Int) -> Hash128 fails nested.Refusal {
+fn inside_sets(value: Value, depth: u8) -> Hash128 fails nested.Refusal {
   decreases depth
 
   key = [value]
