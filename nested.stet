@@ -12,7 +12,7 @@ pub module
 
 must not panic
 
-part writing, proofs/writing
+part sameness, writing, proofs/sameness, proofs/writing
 
 import ./documents { Document }
 import ./fields { Field }
