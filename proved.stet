@@ -1,7 +1,9 @@
 // Laws about several calls. This file has no "pub module" line, so users can't import it.
 
+import ./documents { Document }
 import ./fields { Field }
 import ./keyhash { Hash128 }
+import ./nested { Refusal, Value }
 import ./quality
 
 // The same bytes and seed give the same hash, however the input is divided. Each size is that of
@@ -35,6 +37,57 @@ pub proof fn same_fields_have_same_hash(a: [Field], b: [Field], seed: u64) {
   claim fields.hash128(a, seed) == fields.hash128(b, seed)
 
   fields.same_fields_share_bytes(a, b)
+}
+
+// So is one whose sets and maps came in another order, or with other repeats, at any depth.
+pub fn same_keys_have_same_hash(a: [Value], b: [Value], edit room: [u8], seed: u64) -> Bool
+    fails Refusal {
+  proved require nested.is_same_key(a, b) and nested.encoded(a).size <= 1 << 48
+  claim succeeds == (nested.is_accepted(a, room.size) and nested.is_accepted(b, room.size))
+  claim if succeeds { result }
+
+  proof nested.bytes_show_sameness(a, b)
+  nested.hash64(a, edit room, seed) == nested.hash64(b, edit room, seed)
+    and nested.hash128(a, edit room, seed) == nested.hash128(b, edit room, seed)
+}
+
+// Documents are equal exactly when the values that they were made of are the same.
+pub fn documents_are_equal(a: Value, b: Value) -> Bool fails Refusal {
+  claim if succeeds { result == a.is_same_as(b) }
+
+  proof nested.bytes_show_sameness([a], [b])
+  Document.of(a) == Document.of(b)
+}
+
+// A list that comes item by item is fed as it would be whole, even inside other open lists.
+pub fn add_item_by_item(edit key: nested.Hasher, items: [Value], edit room: [u8]) fails Refusal {
+  claim if succeeds {
+    key.fed() == (old key).fed() + Value.list(items).encoded()
+      and key.open_lists == (old key).open_lists
+  }
+
+  key.begin_list()
+  spec start = key.fed()
+  for at, item in items {
+    invariant key.fed() + nested.encoded(items[at..]) == start + nested.encoded(items)
+    invariant key.open_lists == (old key).open_lists + 1
+
+    proof nested.first_value_comes_first(items[at..])
+    key.add_value(item, edit room)
+  }
+
+  key.end_list()
+}
+
+// A small key of fixed shape is put together and hashed with no allocation at all.
+pub fn metric_id(job: Str, code: Int) -> u64 fails Refusal {
+  claim never allocates
+
+  var room = [u8(0); 1024]
+  nested.hash64(
+    [:map([(:text("job"), :text(job)), (:text("codes"), :set([:int(code)]))])],
+    edit room,
+  )
 }
 
 // The rule about flags, as a caller sees it. It's stated for a call, since the claims of a function
@@ -78,6 +131,7 @@ pub fn check_any_hash(
 // This one stands for any hash that always gives a key the same answer.
 pub port AnyPureHash {
   hash(key: [u8]) pure -> Hash128
+  hash_documents(key: [Document]) pure -> Hash128
 }
 
 // The report counts the flips that happened.
@@ -108,6 +162,18 @@ pub fn count_collisions_of_any_hash(keys: [Text], bits: quality.Width) -> qualit
   claim result.bits == bits and result.is_right(quality.firsts_of(keys), hashes)
 
   quality.collisions(keys, bits, key => AnyPureHash.hash(key))
+}
+
+// The same for keys of fields and groups.
+pub fn count_collisions_of_documents(
+  keys: [List<Document>],
+  bits: quality.Width,
+) -> quality.Collisions {
+  spec hashes = quality.hashes_of(keys, key => AnyPureHash.hash_documents(key))
+  claim result.bits == bits and result.is_right(quality.firsts_of(keys), hashes)
+  claim result.distinct_keys == quality.firsts_of(keys).count(flag => flag)
+
+  quality.collisions(keys, bits, key => AnyPureHash.hash_documents(key))
 }
 
 // Even a hash that keeps state can't make a repeated key pass for a distinct one.

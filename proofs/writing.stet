@@ -43,7 +43,7 @@ proof fn more_room_is_enough(value: Value, room: Int, more: Int) {
   }
 }
 
-proof fn first_value_comes_first(values: [Value]) {
+internal proof fn first_value_comes_first(values: [Value]) {
   require values.size > 0
   claim encoded(values) == values[0].encoded() + encoded(values[1..])
 
