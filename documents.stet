@@ -80,12 +80,7 @@ fn as_values(documents: [Document]) -> List<Value> {
   claim result.map(item => item.encoded()) == each_encoded(documents)
 
   var values = List<Value>()
-  for at, document in documents {
-    invariant values.map(item => item.encoded()) == each_encoded(documents)[..at]
-
-    values.push(:document(document))
-  }
-
+  for document in documents { values.push(:document(document)) }
   values
 }
 

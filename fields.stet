@@ -193,13 +193,13 @@ internal inline fn Field.contents(self) -> [u8] {
   }
 }
 
-internal proof fn same_field_has_same_bytes(a: Field, b: Field) {
+proof fn same_field_has_same_bytes(a: Field, b: Field) {
   require a.is_same_as(b)
   claim a.encoded() == b.encoded()
 }
 
 // The bytes say what the first field is, and where it ends.
-internal proof fn first_field_is_fixed(a: Field, after_a: [u8], b: Field, after_b: [u8]) {
+proof fn first_field_is_fixed(a: Field, after_a: [u8], b: Field, after_b: [u8]) {
   require a.encoded() + after_a == b.encoded() + after_b
   claim a.is_same_as(b) and after_a == after_b
 

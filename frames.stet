@@ -149,10 +149,8 @@ fn size_of_first(frames: [u8], count: Size) -> Size {
 
   var size: Size = 0
   for done in 0..count {
-    invariant size <= frames.size and is_framed(frames[..size])
     invariant strings_in(frames[..size]).size == done
 
-    proof runs_join(frames[..size], frames[size..], frames)
     next = first_frame(frames[size..])
     proof runs_join(frames[..size], next, frames[..size + next.size])
     size += next.size

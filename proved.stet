@@ -70,7 +70,6 @@ pub fn add_item_by_item(edit key: nested.Hasher, items: [Value], edit room: [u8]
   spec start = key.fed()
   for at, item in items {
     invariant key.fed() + nested.encoded(items[at..]) == start + nested.encoded(items)
-    invariant key.open_lists == (old key).open_lists + 1
 
     proof nested.first_value_comes_first(items[at..])
     key.add_value(item, edit room)

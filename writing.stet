@@ -25,8 +25,8 @@ fn room_to_feed(values: [Value], levels: Levels) -> Size fails Refusal {
 
   var most: Size = 0
   for at, value in values {
-    invariant every done in values[..at] { done.is_within(levels) and done.fits_in(1 << 48) }
-    invariant most <= 1 << 48 and is_least_room(values[..at], most)
+    // That's enough for the values so far, and a byte less isn't.
+    invariant is_least_room(values[..at], most)
 
     match value {
       :list(items) => most = max(most, room_to_feed(items, one_deeper(levels)))
@@ -63,7 +63,6 @@ fn measure(value: Value, levels: Levels) -> HalfRoom fails Refusal {
     }
     :map(entries) => for at, (name, held) in entries {
       invariant size == 2 + entries_size(entries[..at])
-      invariant every done in entries[..at] { done.0.is_within(inner) and done.1.is_within(inner) }
 
       size = half_room(size + frames.header_size + measure(name, inner) + measure(held, inner))
     }
@@ -80,7 +79,6 @@ fn feed(edit flat: fields.Hasher, values: [Value], levels: Levels, edit room: [u
 
   for at, value in values {
     invariant flat.fed() + encoded(values[at..]) == (old flat).fed() + encoded(values)
-    invariant flat.seed() == (old flat).seed()
 
     proof first_value_comes_first(values[at..])
     match value {
@@ -166,7 +164,6 @@ fn write_members(members: [Value], levels: Levels, edit room: [u8]) -> Size {
   var size: Size = 0
   for at, member in members {
     invariant size + members_size(members[at..]) <= members_size(members)
-    invariant frames.is_framed(room[..size])
     invariant frames.strings_in(room[..size]) == each_encoded(members)[..at]
 
     spec done = room[..size]

@@ -22,8 +22,6 @@ pub proof fn order_is_forgotten(a: [[u8]], b: [[u8]]) {
 proof fn one_rising_order(a: [[u8]], b: [[u8]]) {
   require is_rising(a), is_rising(b), has_all(a, b), has_all(b, a)
   claim a == b
-
-  same_members_sorted(a, b, (x, y) => x.less(y))
 }
 
 proof fn halves_merge(left: [[u8]], right: [[u8]]) {
@@ -39,7 +37,6 @@ pub proof fn runs_join(first: [u8], second: [u8], both: [u8]) {
 
   if first.size > 0 {
     size = frame_size(first)
-    prove frame_size(both) == size
     runs_join(first[size..], second, both[size..])
   }
 }

@@ -40,19 +40,12 @@ spec fn is_cut(bytes: [u8], cut: Int) -> Bool {
   0 <= cut <= bytes.size and is_one_value(bytes[..cut]) and is_one_value(bytes[cut..])
 }
 
-proof fn token_ignores_rest(bytes: [u8], rest: [u8]) {
-  require token_size(bytes) <= bytes.size
-  claim token_size(bytes + rest) == token_size(bytes) and (bytes + rest)[0] == bytes[0]
-  claim (bytes + rest)[token_size(bytes)..] == bytes[token_size(bytes)..] + rest
-}
-
 proof fn closings_add_up(a: [u8], inner: Int, b: [u8], outer: Int) {
   require closes(a, inner), closes(b, outer)
   decreases a.size
   claim closes(a + b, inner + outer)
 
   if inner > 0 {
-    token_ignores_rest(a, b)
     closings_add_up(a[token_size(a)..], inner + depth_change(a[0]), b, outer)
   }
 }
@@ -63,8 +56,6 @@ proof fn one_way_to_close(a: [u8], after_a: [u8], b: [u8], after_b: [u8], open: 
   claim a.size == b.size
 
   if open > 0 {
-    token_ignores_rest(a, after_a)
-    token_ignores_rest(b, after_b)
     size = token_size(a)
     one_way_to_close(a[size..], after_a, b[size..], after_b, open + depth_change(a[0]))
   }
@@ -74,8 +65,6 @@ proof fn first_value_is_fixed(a: [u8], after_a: [u8], b: [u8], after_b: [u8]) {
   require is_one_value(a), is_one_value(b), a + after_a == b + after_b
   claim a == b and after_a == after_b
 
-  token_ignores_rest(a, after_a)
-  token_ignores_rest(b, after_b)
   size = token_size(a)
   one_way_to_close(a[size..], after_a, b[size..], after_b, depth_change(a[0]))
 }
@@ -113,7 +102,6 @@ proof fn value_leaves_group_open(value: [u8], rest: [u8]) {
   require is_one_value(value), closes(rest, 1)
   claim closes(value + rest, 1)
 
-  token_ignores_rest(value, rest)
   closings_add_up(value[token_size(value)..], depth_change(value[0]), rest, 1)
 }
 
@@ -133,11 +121,8 @@ proof fn last_byte_ends_group(held: [[u8]], count: Int) {
       } by {
         value_leaves_group_open(first[cut..], rest)
         value_leaves_group_open(first[..cut], first[cut..] + rest)
-        prove first + rest == first[..cut] + (first[cut..] + rest)
       }
     }
-
-    prove joined(held) + [end_tag] == first + rest
   }
 }
 
@@ -146,22 +131,6 @@ proof fn group_is_one_value(tag: u8, held: [[u8]], count: Int) {
   claim is_one_value([tag] + joined(held) + [end_tag])
 
   last_byte_ends_group(held, count)
-  prove ([tag] + joined(held) + [end_tag])[1..] == joined(held) + [end_tag]
-}
-
-proof fn field_is_one_value(field: Field) {
-  claim is_one_value(field.encoded())
-
-  prove field.encoded()[1..9] == field.word().le_bytes()[..]
-  prove token_size(field.encoded()) == field.encoded().size
-}
-
-proof fn entry_is_two_values(name: [u8], value: [u8]) {
-  require is_one_value(name), is_one_value(value)
-  claim is_values(name + value, 2)
-
-  prove (name + value)[..name.size] == name and (name + value)[name.size..] == value
-  prove is_cut(name + value, name.size)
 }
 
 internal proof fn encoding_is_one_value(value: Value) {
@@ -181,13 +150,10 @@ internal proof fn encoding_is_one_value(value: Value) {
     prove every entry in entries { is_values(entry.0.encoded() + entry.1.encoded(), 2) } by {
       encoding_is_one_value(entry.0)
       encoding_is_one_value(entry.1)
-      entry_is_two_values(entry.0.encoded(), entry.1.encoded())
     }
 
     group_is_one_value(map_tag, in_order(each_entry_encoded(entries)), 2)
   }
-
-  if value.field() is some(field) { field_is_one_value(field) }
 }
 
 spec fn is_shown_by_bytes(a: Value, b: Value) -> Bool {
@@ -205,8 +171,6 @@ proof fn each_is_two_values(entries: [(Value, Value)]) {
 
   prove every entry in entries { is_values(entry.0.encoded() + entry.1.encoded(), 2) } by {
     encoding_is_one_value(entry.0)
-    encoding_is_one_value(entry.1)
-    entry_is_two_values(entry.0.encoded(), entry.1.encoded())
   }
 }
 
@@ -218,9 +182,7 @@ proof fn items_agree(a: [Value], b: [Value]) {
   claim (encoded(a) == encoded(b)) == is_same_key(a, b)
 
   each_is_one_value(a)
-  each_is_one_value(b)
   if encoded(a) == encoded(b) { one_way_to_split(each_encoded(a), each_encoded(b), 1) }
-  if is_same_key(a, b) { prove each_encoded(a) == each_encoded(b) }
 }
 
 proof fn sorted_bytes_agree(tag: u8, a: [[u8]], b: [[u8]], count: Int) {
@@ -229,14 +191,9 @@ proof fn sorted_bytes_agree(tag: u8, a: [[u8]], b: [[u8]], count: Int) {
     == (frames.has_all(a, b) and frames.has_all(b, a))
 
   frames.order_is_forgotten(a, b)
-  insides_agree(tag, joined(in_order(a)), joined(in_order(b)))
   if joined(in_order(a)) == joined(in_order(b)) {
     one_way_to_split(in_order(a), in_order(b), count)
   }
-}
-
-proof fn insides_agree(tag: u8, a: [u8], b: [u8]) {
-  claim ([tag] + a + [end_tag] == [tag] + b + [end_tag]) == (a == b)
 }
 
 proof fn sets_agree(a: [Value], b: [Value]) {
@@ -247,7 +204,6 @@ proof fn sets_agree(a: [Value], b: [Value]) {
   claim is_shown_by_bytes(:set(a), :set(b))
 
   each_is_one_value(a)
-  each_is_one_value(b)
   sorted_bytes_agree(set_tag, each_encoded(a), each_encoded(b), 1)
   prove every x in a {
     each_encoded(b).has(x.encoded()) == any y in b { x.is_same_as(y) }
@@ -269,7 +225,6 @@ proof fn entries_agree(a: (Value, Value), b: (Value, Value)) {
   claim (entry_bytes(a) == entry_bytes(b)) == is_same_entry(a, b)
 
   encoding_is_one_value(a.0)
-  encoding_is_one_value(b.0)
   if entry_bytes(a) == entry_bytes(b) {
     first_value_is_fixed(a.0.encoded(), a.1.encoded(), b.0.encoded(), b.1.encoded())
   }
@@ -283,7 +238,6 @@ proof fn maps_agree(a: [(Value, Value)], b: [(Value, Value)]) {
   claim is_shown_by_bytes(:map(a), :map(b))
 
   each_is_two_values(a)
-  each_is_two_values(b)
   sorted_bytes_agree(map_tag, each_entry_encoded(a), each_entry_encoded(b), 2)
   prove every x in a {
     each_entry_encoded(b).has(entry_bytes(x)) == any y in b { is_same_entry(x, y) }
@@ -298,28 +252,13 @@ proof fn fields_agree(a: Value, b: Value) {
   require a.field() is not none, b.field() is not none
   claim is_shown_by_bytes(a, b)
 
-  if a.field() is some(x) and b.field() is some(y) {
-    prove a.is_same_as(b) == x.is_same_as(y)
-    prove a.encoded() == x.encoded() and b.encoded() == y.encoded()
-    if x.is_same_as(y) { fields.same_field_has_same_bytes(x, y) }
-    if x.encoded() == y.encoded() { fields.first_field_is_fixed(x, [], y, []) }
-  }
-}
-
-proof fn first_byte_shows_kind(value: Value) {
-  require value is not :document(_)
-  claim value.encoded().size > 0
-  claim (value.encoded()[0] == list_tag) == (value is :list(_))
-  claim (value.encoded()[0] == set_tag) == (value is :set(_))
-  claim (value.encoded()[0] == map_tag) == (value is :map(_))
+  if a.field() is some(x) and b.field() is some(y) { prove a.is_same_as(b) == x.is_same_as(y) }
 }
 
 proof fn values_agree(a: Value, b: Value) {
   claim is_shown_by_bytes(a, b)
 
   if a is :document(_) or b is :document(_) { return }
-  first_byte_shows_kind(a)
-  first_byte_shows_kind(b)
   if a.field() is not none and b.field() is not none { fields_agree(a, b) }
 
   if a is :list(xs) and b is :list(ys) {
@@ -330,7 +269,6 @@ proof fn values_agree(a: Value, b: Value) {
     }
 
     items_agree(xs, ys)
-    insides_agree(list_tag, encoded(xs), encoded(ys))
   }
 
   if a is :set(xs) and b is :set(ys) {

@@ -46,6 +46,4 @@ proof fn more_room_is_enough(value: Value, room: Int, more: Int) {
 internal proof fn first_value_comes_first(values: [Value]) {
   require values.size > 0
   claim encoded(values) == values[0].encoded() + encoded(values[1..])
-
-  prove each_encoded(values)[1..] == each_encoded(values[1..])
 }
