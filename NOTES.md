@@ -17,8 +17,7 @@ None.
 - Fields of different types differ even when their values look alike: `:int(1)` isn't `:unsigned(1)`, and `:text("a")` isn't `:bytes("a")`.
 - 0.0 and -0.0 are the same field, and so are all NaNs, at any depth.
 - Groups of different kinds differ even when they're empty, and no group is the same as a field.
-- A map may have one name with two values. That's two entries.
-- A key that's too deep, or has an unfinished list or an end with no beginning, is refused with an error. It's never cut short.
+- A key is hashed whole or refused, and never cut short. Repeats take room until they're sorted out, so they can get a key refused for too little room, though they never change its hash.
 - An output bit's bias is its worst over the input bits. One that equals the limit doesn't pass it.
 - To the collision check, keys that are the same by these rules are repeats.
 - The avalanche check draws its own random keys, the same ones each time unless the caller changes `sample_seed`. The collision check uses the caller's keys.

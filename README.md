@@ -1,5 +1,5 @@
 # keyhash
-A fast 64-bit and 128-bit hash for table keys, fingerprints and checksums, as a Stet package. It hashes a slice, a stream of pieces or a list of typed fields, without allocating, and it can measure its own quality on your keys.
+A fast 64-bit and 128-bit hash for table keys, fingerprints and checksums, as a Stet package. It hashes a slice, a stream of pieces, or a key of typed fields, lists, sets and maps, without allocating, and it can measure its own quality on your keys.
 
 It isn't cryptographic. Someone who knows the seed can make collisions, so don't use it for signatures, passwords or anything else that has an opponent.
 
@@ -39,11 +39,83 @@ fn main() {
 ```
 
 - `hash64` is the low half of `hash128`. A hasher gives either at any time, and can carry on afterward.
-- A field is `:text`, `:bytes`, `:int`, `:unsigned`, `:float`, `:bool` or `:absent`. For a list inside a key, add its size and then its items.
-- The collision check takes any key that a Set can hold, which rules out floats and so `Field`s. For a key of several fields, pass records or tuples, and make the fields in your hash.
+- A field is `:text`, `:bytes`, `:int`, `:unsigned`, `:float`, `:bool` or `:absent`.
+- The collision check takes any key that a Set can hold. For keys of fields, floats or groups, give it documents, as below.
 - A bias is 0 if an output bit flips in half of the trials, and 1 if it always or never does. A finite sample always shows some, so pick a limit of at least `quality.chance_bias(key_size, samples)`. A perfect hash goes above that in fewer than 1 run in 10,000. For the default 10,000 samples it's 0.06 with keys of 4 to 32 bytes, and 0.066 with keys of 1 KB. With fewer than 100 samples it may be 1, which flags nothing.
 
 demo/main.stet is a longer tour, bench/main.stet times the hash at each size, and bench/load.stet times a data service's work. Build any of them as in `stet build demo/main.stet -o tmp/demo`.
+
+## Lists, sets and maps
+A key can hold three kinds of group, and each can hold any fields and other groups. In a list, order and repeats count. In a set, neither does. A map is a set of entries, each a name and a value, so one name with two values is two entries.
+
+```stet
+import you/keyhash/documents { Document }
+import you/keyhash/nested
+import you/keyhash/quality
+
+fn main() {
+  // A key of fixed shape allocates nothing. Its sets and maps are sorted in room that you lend.
+  var room = [u8(0); 1024]
+  id = nested.hash64(
+    [:text("requests"), :map([(:text("job"), :text("api")), (:text("code"), :int(200))])],
+    edit room,
+  )
+
+  // A key can come one part at a time, and a list item by item.
+  var key = nested.Hasher()
+  key.add(:text("orders"))
+  key.begin_list()
+  for order in 0..100_000 { key.add(:int(order)) }
+  key.end_list()
+  key.add_value(:set([:text("b"), :text("a")]), edit room)
+  Console.print(key.hash64().hex(16))
+
+  // A document owns what it holds, so it can have any shape. Hashing one needs no room.
+  var labels = List<(Document, Document)>()
+  labels.push((Document.of(:text("code")), Document.of(:int(200))))
+  labels.push((Document.of(:text("job")), Document.of(:text("api"))))
+  metric: List<Document> = [Document.of(:text("requests")), Document.map(labels)]
+  Console.print("{documents.hash64(metric) == id}")  // true
+
+  // Documents are equal when they're the same as keys, so the collision check can take them.
+  keys: List<List<Document>> = [metric, [Document.of(:float(0.0))], [Document.of(:float(-0.0))]]
+  report = quality.collisions(keys, bits: 128, parts => documents.hash128(parts))
+  Console.print("{report.repeated_keys}")  // 1
+}
+```
+
+- All three ways give a key the same hash, and a flat key has the one that `fields` gives it. They mix, too: `Value.of` converts a `Field`, `:document(d)` is a value, and `nested.Hasher.after` carries on from a `fields.Hasher`.
+- For a parsed request, write a function that calls itself on each child, and passes the results to `Document.list`, `Document.set` or `Document.map`. Each of those copies what it's given, so building a document takes time in proportion to its size times its depth.
+- **Room.** `nested.room_for(key)` says how many bytes a key needs. That's twice the size of its largest set or map, counting repeats, and 8 more bytes for each member or entry in it at any depth. Whatever is in no set or map needs none. A set or a map that would need more than 2^48 bytes is refused, and so is a document of that size.
+- **Depth.** One `Value` may have up to 128 groups inside one another. Documents and lists that come item by item don't count toward that. A document may be of any depth, and 2^56 lists may be open.
+- **Refusals.** A call fails with a `nested.Refusal` if a value is too deep or has too little room, if you ask for a hash while a list is open, or if you end a list when none is. The hasher is left as it was.
+
+### The bytes of a key
+A key's hash is the hash of its parts' bytes, one after another. A field is a byte for its type, a little-endian word of 8 bytes, and then any contents. Bytes are in hex here.
+
+| Field | Byte | Word | Contents |
+|-|-|-|-|
+| absent | `00` | 0 | |
+| bool | `01` | 0 or 1 | |
+| int | `02` | its two's complement | |
+| unsigned | `03` | itself | |
+| float | `04` | its IEEE 754 bits, but 0 for -0.0, and 0x7ff8000000000000 for any NaN | |
+| text | `05` | its size in bytes | its UTF-8 |
+| bytes | `06` | their size | themselves |
+
+| Group | Bytes |
+|-|-|
+| list | `07`, each item's bytes in the order given, `0a` |
+| set | `08`, each member's bytes, sorted and with no repeats, `0a` |
+| map | `09`, each entry's bytes, sorted and with no repeats, `0a` |
+
+An entry's bytes are its name's and then its value's. Members and entries are sorted by those bytes and not by their values, in rising order of the first byte that differs, taken as unsigned. Inner groups are sorted first, and a repeat is one that has the same bytes as another.
+
+| Key | Bytes |
+|-|-|
+| [2, 1] | `07 020200000000000000 020100000000000000 0a` |
+| set(1, 256, 1) | `08 020001000000000000 020100000000000000 0a` |
+| map("aa": [], "b": set()) | `09 05010000000000000062 080a 0502000000000000006161 070a 0a` |
 
 ## How it works
 A key of up to 32 bytes takes at most four multiplications, or five for 128 bits, and seed 0 saves one. Up to 256 bytes go through two chains of those (mixer.stet). Longer input runs through 16 independent accumulators in vector registers (lanes.stet). tests/plain.tests defines the same hash in plain code, which is the place to start a port.
@@ -68,6 +140,8 @@ A key of up to 32 bytes takes at most four multiplications, or five for 128 bits
 
 Those are from a 2.1 GHz Xeon with AVX-512, and with AVX2 alone they're up to 15% longer. Only the collision check uses several cores, and on one it takes 1.5 s.
 
+A set of 100,000 short texts takes about 30 ms, and a set of 10,000 maps of five entries about 10 ms (test/large_groups.stet). They're sorted by merging (frames.stet), so no order is much slower than another.
+
 A hasher takes 1.9 KB. The collision check takes about 40 bytes for each key, however long the keys are, and its threads add about 1 MB to a program that calls it.
 
 The 128-bit hash is for telling apart very many ordinary inputs. A pair that's chosen to suit its structure does far worse than 128 bits suggest. The worst that's known is two inputs of 513 bytes, which differ in four bits and collide for about one seed in 2^57 (keyhash.tests). Nothing rules out a worse one. Nor does a seed keep chosen keys apart from those of another seed: for keys of 16 bytes, changing the seed is the same as flipping a fixed set of their bits.
@@ -79,6 +153,13 @@ Hashing:
 - Hashing bytes, pieces or fields never allocates and never panics.
 - `hash64` is the low half of `hash128`.
 - The branch-free code for 8 to 32 bytes mixes the same words as a plain `if` on the size would.
+
+Lists, sets and maps:
+- Two keys, flat or nested, are fed to the mixer as the same bytes exactly when they're the same, and a key's hash is the hash of those bytes. So the order and the repeats of members and entries never change it, at any depth. sameness.stet says what "the same" means.
+- A value is refused exactly when it's too deep or has too little room, and `room_for` gives the least room that will do. A call that's refused feeds nothing.
+- A list that comes item by item is fed as it would be whole. A hasher refuses a hash exactly when a list is open, and an end exactly when none is.
+- A document has the bytes of the value that it was made of, so two are equal exactly when those values are the same.
+- Hashing values or documents never allocates and never panics. In JavaScript, Wasm or a library, that takes it that the host has left enough stack for 128 levels.
 
 The avalanche check:
 - An output bit is flagged exactly when its bias, for some input bit, is above your limit. That holds for any hash, at any width. `flagged` is in order, with no bit twice.
@@ -93,13 +174,15 @@ Neither check panics unless your hash does, given keys of up to 4 GB for the ava
 
 Where those proofs stop:
 - `flips`, `colliding_pairs` and which pair is the example are proved for any hash that keeps no state and uses no ports. For one that does, they're only tested.
-- The collision check is proved for any hash of Text keys, and for the hashes of numbers that test/statistics.stet uses. If a claim of yours relies on either check, `stet prove` proves it again for your keys and your hash, which can take a minute.
+- The collision check is proved for any hash of Text keys, for any hash of lists of documents that keeps no state, and for the hashes of numbers that test/statistics.stet uses. If a claim of yours relies on either check, `stet prove` proves it again for your keys and your hash, which can take a minute.
 - They assume that a parallel loop gives a plain loop's result, and that std and `random` keep their claims.
 - They're about the source, and not the machine code for each processor.
 
 ## What's only tested
 - The hash's values: against the plain version at every size up to 800 bytes, and against fixed hashes from a separate version in C, up to a stream of 4.3 GB.
-- That they're the same on any machine. test/known.stet has hashes from the plain version. test/versions.py runs it with the code for SSE, AVX2 and AVX-512 in turn, and checks which ran. test/targets.sh runs it as JavaScript and as Wasm. The first needs gdb and a processor with AVX-512, the second needs node, and each says if it had to skip. Nothing has been run on arm64.
+- That the bytes of a group are those in the tables above. tests/groups.tests also compares random nested keys with a plain model.
+- Which reason a refusal gives, that `Document.list`, `set` and `map` refuse nothing that fits, and how long large groups take.
+- That hashes are the same on any machine. test/known.stet has hashes from the plain version. test/versions.py runs it with the code for SSE, AVX2 and AVX-512 in turn, and checks which ran. test/targets.sh runs it as JavaScript and as Wasm. The first needs gdb and a processor with AVX-512, the second needs node, and each says if it had to skip. Nothing has been run on arm64.
 - Its quality: the spread of key bits and seed bits on each path, and collisions among counters, names, runs of zeros and keys with two bits set (test/statistics.stet). It hasn't been through SMHasher.
 - That the avalanche check draws a new random key for each sample. The proof of `flips` holds for whichever keys it draws.
 - That each check calls your hash in order, and the collision check once for each distinct key.

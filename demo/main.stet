@@ -1,7 +1,8 @@
-// A tour of the package: a key, a stream, a key of several fields, and the quality checks.
+// A tour of the package: a key, a stream, keys of fields and of sets, and the quality checks.
 
 import keyhash { Hash128 }
 import keyhash/fields
+import keyhash/nested
 import keyhash/quality
 
 // A familiar weak hash, to show what the checks catch.
@@ -21,6 +22,12 @@ fn main() {
 
   Console.print("\n(ab, c):   {fields.hash64([:text("ab"), :text("c")]).hex(16)}")
   Console.print("(a, bc):   {fields.hash64([:text("a"), :text("bc")]).hex(16)}")
+
+  var room = [u8(0); 256]
+  tidy = nested.hash64([:set([:int(1), :int(2)])], edit room)
+  jumbled = nested.hash64([:set([:int(2), :int(1), :int(2)])], edit room)
+  Console.print("\nset(1, 2):    {tidy.hex(16)}")
+  Console.print("set(2, 1, 2): {jumbled.hex(16)}")
 
   names = List.filled_by(50_000, i => "user-{i}")
   Console.print("\nkeyhash")
