@@ -89,6 +89,7 @@ fn main() {
 - **Room.** `nested.room_for(key)` says how many bytes a key needs. That's twice the size of its largest set or map, counting repeats, and 8 more bytes for each member or entry in it at any depth. Whatever is in no set or map needs none. A set or a map that would need more than 2^48 bytes is refused, and so is a document of that size.
 - **Depth.** One `Value` may have up to 128 groups inside one another. Documents and lists that come item by item don't count toward that. A document may be of any depth, and 2^56 lists may be open.
 - **Refusals.** A call fails with a `nested.Refusal` if a value is too deep or has too little room, if you ask for a hash while a list is open, or if you end a list when none is. The hasher is left as it was.
+- A caller's own `must not panic` is rejected where it hashes a `Value` or builds a document, since Stet doesn't carry this package's proofs over to that line. `must only panic explicitly` passes, and so does `claim never panics except ["deep recursion"]`.
 
 ### The bytes of a key
 A key's hash is the hash of its parts' bytes, one after another. A field is a byte for its type, a little-endian word of 8 bytes, and then any contents. Bytes are in hex here.
@@ -193,4 +194,4 @@ Where those proofs stop:
 ## What's checked at run time
 - That a limit, a width or a count that you pass is in its type's range, and that `chance_bias` returns such a limit.
 - That the number of colliding pairs fits in an Int.
-- A few of the checks' indexes and sums, which the compiled code still tests though they're proved not to fail.
+- A few of the checks' indexes and sums, and those that write and sort groups, which the compiled code still tests though they're proved not to fail.

@@ -101,6 +101,7 @@ fn merge(left_run: [u8], right_run: [u8], edit out: [u8]) -> Size {
   proved require is_framed(left_run) and is_framed(right_run)
   claim result <= left_run.size + right_run.size and is_framed(out[..result])
   claim strings_in(out[..result]) == merged(strings_in(left_run), strings_in(right_run))
+  claim terminates
 
   var left = left_run, right = right_run, size: Size = 0
   while left.size > 0 or right.size > 0 {
