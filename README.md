@@ -86,7 +86,7 @@ fn main() {
 
 - All three ways give a key the same hash, and a flat key has the one that `fields` gives it. They mix, too: `Value.of` converts a `Field`, `:document(d)` is a value, and `nested.Hasher.after` carries on from a `fields.Hasher`.
 - For a parsed request, write a function that calls itself on each child, and passes the results to `Document.list`, `Document.set` or `Document.map`. Each of those copies what it's given, so building a document takes time in proportion to its size times its depth.
-- **Room.** `nested.room_for(key)` says how many bytes a key needs. That's twice the size of its largest set or map, counting repeats, and 8 more bytes for each member or entry in it at any depth. Whatever is in no set or map needs none. A set or a map that would need more than 2^48 bytes is refused, and so is a document of that size.
+- **Room.** `nested.room_for(key)` says how many bytes a key needs. That's twice the size of its largest set or map, counting repeats, plus 16 bytes for each member or entry in it at any depth. Whatever is in no set or map needs none. A set or a map that would need more than 2^48 bytes is refused, and so is a document that would take as much to build.
 - **Depth.** One `Value` may have up to 128 groups inside one another. Documents and lists that come item by item don't count toward that. A document may be of any depth, and 2^56 lists may be open.
 - **Refusals.** A call fails with a `nested.Refusal` if a value is too deep or has too little room, if you ask for a hash while a list is open, or if you end a list when none is. The hasher is left as it was.
 - A caller's own `must not panic` is rejected where it hashes a `Value` or builds a document, since Stet doesn't carry this package's proofs over to that line. `must only panic explicitly` passes, and so does `claim never panics except ["deep recursion"]`.
