@@ -1,7 +1,8 @@
 # Notes
 
 ## Open questions
-None.
+- **What is a number that no float holds exactly,** such as the int 2^53 + 1? The ticket makes a number "the float of that value", and there's none. Rounding would give different ids the same bytes, against rule 2, so such a number keeps its exact value, in bytes of its own. A caller who rounded these by hand gets new hashes for them on switching. All their other hashes stay.
+- **May `Field` and `Value` gain a case?** Every call works as written, but a caller's `match` on either that has no `else` needs an arm for `:number`. Without the case, those large numbers would have to share their bytes with plain ints or unsigneds.
 
 ## Rules that must always hold
 1. The same bytes and seed give the same hash, however I divide the input.
@@ -12,10 +13,12 @@ None.
 6. Every bit of my key, its length and the seed all count, so similar keys that no opponent chose collide no more often than chance.
 7. The collision report counts every collision among my keys, and never mistakes a repeated key for one.
 8. The order in which I give a set's members or a map's entries, and how often I repeat them, never changes the hash, at any depth.
+9. A number's hash never depends on whether I made it from an int, an unsigned or a float.
 
 ## Other rules
-- Fields of different types differ even when their values look alike: `:int(1)` isn't `:unsigned(1)`, and `:text("a")` isn't `:bytes("a")`.
-- 0.0 and -0.0 are the same field, and so are all NaNs, at any depth.
+- Plain fields of different types differ even when their values look alike: `:int(1)` isn't `:unsigned(1)`, and `:text("a")` isn't `:bytes("a")`.
+- A number counts by its exact value. It's the same field as the plain float of that value, if there is one, and never the same as a plain int or unsigned. It can go wherever a field can, and making one is never refused and doesn't allocate.
+- 0.0 and -0.0 are the same field, and so are all NaNs, at any depth, as floats or as numbers.
 - Groups of different kinds differ even when they're empty, and no group is the same as a field.
 - A key is hashed whole or refused, and never cut short. Repeats take room until they're sorted out, so they can get a key refused for too little room, though they never change its hash.
 - An output bit's bias is its worst over the input bits. One that equals the limit doesn't pass it.
