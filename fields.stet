@@ -15,6 +15,7 @@ pub module
 must not panic
 
 import ./keyhash { Hash128 }
+import ./numbers { Number }
 
 // `absent` is for an optional that has no value. As floats, 0.0 and -0.0 are the same field, and so
 // are all NaNs. For a key that holds a list, a set or a map, see nested.stet.
@@ -26,6 +27,8 @@ pub type Field =
   | float(F64)
   | text(Str)
   | bytes([u8])
+  // Counts by its value alone, and is the same field as the float of that value.
+  | number(Number)
 
 // Whether two fields have the same type and value.
 pub spec fn Field.is_same_as(self, other: Field) -> Bool {
@@ -160,28 +163,32 @@ pub inline fn Hasher.hash128(self) -> Hash128 {
 }
 
 // These numbers are part of the hash's definition.
+//
+// Here and in `word`, `absent` is left to the `else`. With all eight cases named, the compiler
+// makes one jump table of these and `Hasher.add`, and the rows in bench/load.stet take 13% longer.
 internal inline fn Field.tag(self) -> u8 {
   match self {
-    :absent => 0
     :bool(_) => 1
     :int(_) => 2
     :unsigned(_) => 3
     :float(_) => 4
     :text(_) => 5
     :bytes(_) => 6
+    :number(number) => number.header().0
+    else => 0  // absent
   }
 }
 
 internal inline fn Field.word(self) -> u64 {
   match self {
-    :absent => 0
     :bool(value) => if value { 1 } else { 0 }
     :int(value) => u64.wrap(value)
     :unsigned(value) => value
-    // Keys that are equal need equal hashes, and -0.0 == 0.0.
-    :float(value) => if value == 0.0 { 0 } else { value.bits() }
+    :float(value) => numbers.float_word(value)
     :text(text) => u64(text.size)
     :bytes(bytes) => u64(bytes.size)
+    :number(number) => number.header().1
+    else => 0  // absent
   }
 }
 
@@ -189,7 +196,7 @@ internal inline fn Field.contents(self) -> [u8] {
   match self {
     :text(text) => text.bytes
     :bytes(bytes) => bytes
-    :absent | :bool(_) | :int(_) | :unsigned(_) | :float(_) => []
+    :absent | :bool(_) | :int(_) | :unsigned(_) | :float(_) | :number(_) => []
   }
 }
 

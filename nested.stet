@@ -18,9 +18,10 @@ import ./documents { Document }
 import ./fields { Field }
 import ./frames { in_order, joined }
 import ./keyhash { Hash128 }
+import ./numbers { Number }
 import ./stream
 
-// These numbers are part of the hash's definition. Those below them are for fields.
+// These numbers are part of the hash's definition. Those around them are for fields.
 const list_tag: u8 = 7
 const set_tag: u8 = 8
 const map_tag: u8 = 9
@@ -39,6 +40,7 @@ pub type Value =
   | float(F64)
   | text(Str)
   | bytes([u8])
+  | number(Number)
   // Order and repeats count.
   | list([Value])
   // Neither order nor repeats count.
@@ -59,6 +61,7 @@ pub fn Value.of(field: Field) -> Value {
     :float(value) => :float(value)
     :text(text) => :text(text)
     :bytes(bytes) => :bytes(bytes)
+    :number(number) => :number(number)
   }
 }
 
@@ -72,6 +75,7 @@ pub inline fn Value.field(self) -> Field? {
     :float(value) => :float(value)
     :text(text) => :text(text)
     :bytes(bytes) => :bytes(bytes)
+    :number(number) => :number(number)
     :list(_) | :set(_) | :map(_) | :document(_) => none
   }
 }

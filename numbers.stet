@@ -1,0 +1,48 @@
+// A number that counts by its value, and not by the type that it was made from.
+//
+//     fields.hash64([:number(:int(20))]) == fields.hash64([:number(:float(20.0))])
+//
+// It's fed to the mixer as the float of that value. Past 2^53 there may be none, and rounding would
+// make one key of several ids, so such a number is fed whole, under a tag that no other field has.
+
+pub module
+
+must not panic
+
+// `==` compares these as they were written. To compare them as keys, make documents of them.
+pub type Number = int(Int) | unsigned(u64) | float(F64)
+
+// These numbers are part of the hash's definition. fields.stet and nested.stet have the other tags.
+const float_tag: u8 = 4
+const positive_tag: u8 = 11
+const negative_tag: u8 = 12
+
+// The tag and the word that a number is fed as.
+internal inline fn Number.header(self) -> (u8, u64) {
+  match self {
+    :int(value) if value < 0 => whole_header(true, 0 -% u64.wrap(value))
+    :int(value) => whole_header(false, u64(value))
+    :unsigned(value) => whole_header(false, value)
+    :float(value) => (float_tag, float_word(value))
+  }
+}
+
+// Keys that are equal need equal hashes, and -0.0 == 0.0.
+internal inline fn float_word(value: F64) -> u64 {
+  if value == 0.0 { 0 } else { value.bits() }
+}
+
+inline fn whole_header(is_negative: Bool, magnitude: u64) -> (u8, u64) {
+  if magnitude == 0 { return (float_tag, 0) }
+
+  // A float holds 53 binary digits, starting from the first 1, so the other 11 have to be zeros.
+  zeros = magnitude.leading_zeros()
+  digits = magnitude <<% zeros
+  if (digits & 0x7ff) != 0 {
+    return (if is_negative { negative_tag } else { positive_tag }, magnitude)
+  }
+
+  // IEEE 754 has a sign, then the place of that first 1 plus 1023, and then the 52 digits after it.
+  exponent = u64(63 - zeros + 1023)
+  (float_tag, (u64(is_negative) << 63) | (exponent << 52) | ((digits <<% 1) >> 12))
+}
