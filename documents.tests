@@ -83,3 +83,57 @@ test "it takes keys of several fields too" {
   report = quality.collisions(keys, bits: 128, key => hash128(key))
   expect report.distinct_keys == 3 and report.repeated_keys == 1 and report.colliding_pairs == 0
 }
+
+fn expect_request_hash(price: Value, expected: u64) {
+  var room = [u8(0); 512]
+  whole: List<Value> = [
+    :map([
+      (:text("q"), :text("shoes")),
+      (:text("price"), price),
+      (:text("tags"), :list([:text("a"), :text("b")])),
+    ]),
+  ]
+
+  built = Document.map([
+    (text("q"), text("shoes")),
+    (text("price"), Document.of(price)),
+    (text("tags"), Document.list([text("a"), text("b")])),
+  ])
+
+  expect nested.hash64(whole, edit room) == expected and hash64([built]) == expected
+}
+
+test "a request has one hash, however its price was written" {
+  expect_request_hash(:number(:int(20)), 0xc711_e677_12a2_bc64)
+  expect_request_hash(:number(:float(20.0)), 0xc711_e677_12a2_bc64)
+  expect_request_hash(:number(:float(20.5)), 0x99d5_be05_8a4d_5d25)
+  expect_request_hash(:int(20), 0xde8b_bdf7_7dfa_67dd)
+}
+
+test "to the collision check, numbers and floats of one value are repeats" {
+  values: List<Value> = [
+    :number(:int(7)),
+    :number(:unsigned(7)),
+    :number(:float(7.0)),
+    :float(7.0),
+    :int(7),
+    :unsigned(7),
+    :number(:float(7.5)),
+    :text("7"),
+  ]
+
+  keys = values.map(value => Document.of(value))
+  report = quality.collisions(keys, bits: 128, key => hash128([key]))
+  expect report.distinct_keys == 5 and report.repeated_keys == 3
+  expect report.colliding_pairs == 0 and report.example is none
+
+  worst = quality.collisions(keys, bits: 128, _ => Hash128 { high: 0, low: 0 })
+  expect worst.distinct_keys == 5 and worst.repeated_keys == 3
+  expect worst.colliding_pairs == 10 and worst.example == (0, 4)
+}
+
+test "but large ids that are side by side aren't" {
+  keys = List.filled_by(1000, i => Document.of(:number(:int((1 << 62) + i))))
+  report = quality.collisions(keys, bits: 128, key => hash128([key]))
+  expect report.distinct_keys == 1000 and report.colliding_pairs == 0
+}

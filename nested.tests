@@ -83,6 +83,8 @@ test "each type of field has the same bytes as a value, in a set or not" {
     :float(1.5),
     :text("hi"),
     :bytes([0xff]),
+    :number(:int(20)),
+    :number(:unsigned(u64.max_value())),
   ]
 
   for field in all {
@@ -182,6 +184,31 @@ test "a long list hashes item by item as it does whole" {
   whole: List<Value> = [:text("orders"), :list(items), :set([:text("a"), :text("b")])]
   expect key.hash64() == hash64(whole, edit room, seed)
   expect key.hash128() == hash128(whole, edit room, seed)
+}
+
+test "in a set, numbers of one value are repeats" {
+  ones: List<Value> = [:number(:int(1)), :number(:unsigned(1)), :number(:float(1.0))]
+  expect agree(
+    [:set(ones + [Value.number(:int(2))])],
+    [:set([:number(:float(2.0)), :number(:int(1))])],
+  )
+  expect agree([:set([:number(:int(1)), :float(1.0)])], [:set([:float(1.0)])])
+  expect differ([:set([:int(1), :unsigned(1), :float(1.0)])], [:set([:number(:int(1))])])
+}
+
+test "a long list of numbers hashes item by item as the whole list of floats does" {
+  seed = each(u64(0), 7)
+  var key = Hasher(seed), no_room = List<u8>()
+  key.add(:text("orders"))
+  key.begin_list()
+  for i in 0..100_000 { key.add(:number(:int(i))) }
+  key.end_list()
+
+  floats = List.filled_by(100_000, i => Value.float(F64(i)))
+  whole: List<Value> = [:text("orders"), :list(floats)]
+  expect key.hash64() == hash64(whole, edit no_room, seed)
+  expect key.hash128() == hash128(whole, edit no_room, seed)
+  if seed == 0 { expect key.hash64() == 0x1305_ad5a_0e62_d440 }
 }
 
 type Wrapper = list | set | map_name | map_value

@@ -1,9 +1,10 @@
 // Checks that the built code gives the known answers in every function that uses vectors, and for
-// groups. versions.py runs it again as other processors would.
+// groups and numbers. versions.py runs it again as other processors would.
 
 import keyhash { Hash128 }
 import keyhash/fields
 import keyhash/nested { Value }
+import keyhash/numbers { Number }
 import keyhash/quality
 
 data Wrong { what: Text }
@@ -77,6 +78,27 @@ fn check_groups() {
   }
 }
 
+// Every target has to keep all 64 bits of a number, though JavaScript's own numbers are floats.
+fn check_numbers() {
+  known: List<(Number, u8, u64)> = [
+    (:int(0), 4, 0),
+    (:int(-3), 4, 0xc008_0000_0000_0000),
+    (:unsigned(20), 4, 0x4034_0000_0000_0000),
+    (:float(20.5), 4, 0x4034_8000_0000_0000),
+    (:int(Int.min_value()), 4, 0xc3e0_0000_0000_0000),
+    (:unsigned(0xffff_ffff_ffff_f800), 4, 0x43ef_ffff_ffff_ffff),
+    (:int(0x20_0000_0000_0001), 11, 0x20_0000_0000_0001),
+    (:unsigned(u64.max_value()), 11, u64.max_value()),
+    (:int(-Int.max_value()), 12, 0x7fff_ffff_ffff_ffff),
+  ]
+
+  for (number, tag, word) in known {
+    if fields.hash128([:number(number)]) != keyhash.hash128(concat([[tag], word.le_bytes()])) {
+      fail Wrong { what: "the number {number}" }
+    }
+  }
+}
+
 // This hash is a key's first 16 bytes, so each of their bits always flips one bit, and no other.
 fn check_counters() {
   report = quality.avalanche(17, 0.5, samples: 1001, key => {
@@ -95,5 +117,6 @@ fn check_counters() {
 fn main() {
   check_hashes()
   check_groups()
+  check_numbers()
   check_counters()
 }

@@ -5,12 +5,14 @@ import keyhash
 import random { Rng }
 import keyhash/documents { Document }
 import keyhash/nested { Value }
+import keyhash/numbers { Number }
 
 type Tree =
   | int(Int)
   | unsigned(u64)
   | float(F64)
   | text(Text)
+  | number(Number)
   | list(List<Tree>)
   | set(List<Tree>)
   | map(List<(Tree, Tree)>)
@@ -19,10 +21,25 @@ type Tree =
 fn same(a: Tree, b: Tree) -> Bool {
   match (a, b) {
     (:float(x), :float(y)) => x == y or (x.is_nan() and y.is_nan())
+    (:number(x), :number(y)) => match (whole(x), whole(y)) {
+      (none, none) => x is :float(p) and y is :float(q) and same(:float(p), :float(q))
+      else => whole(x) == whole(y)
+    }
+    (:number(_), :float(y)) => same(a, :number(:float(y)))
+    (:float(_), :number(_)) => same(b, a)
     (:list(xs), :list(ys)) => xs.size == ys.size and every at, x in xs { same(x, ys[at]) }
     (:set(xs), :set(ys)) => has_all(xs, ys) and has_all(ys, xs)
     (:map(xs), :map(ys)) => same(:set(as_lists(xs)), :set(as_lists(ys)))
     else => a == b
+  }
+}
+
+// A number's exact value, if it's whole and not far beyond 64 bits.
+fn whole(number: Number) -> i128? {
+  match number {
+    :int(n) => i128(n)
+    :unsigned(n) => i128(n)
+    :float(x) => if x.abs() < 1e30 and x.trunc() == x { i128(x) } else { none }
   }
 }
 
@@ -39,6 +56,9 @@ fn plain_bytes(tree: Tree) -> List<u8> {
     :float(x) if x.is_nan() => [4, 0, 0, 0, 0, 0, 0, 0xf8, 0x7f]
     :float(x) => concat([[4], (x + 0.0).bits().le_bytes()])
     :text(text) => concat([[5], u64(text.size).le_bytes(), text])
+    :number(:float(x)) => plain_bytes(:float(x))
+    :number(:int(n)) => whole_bytes(i128(n))
+    :number(:unsigned(n)) => whole_bytes(i128(n))
     :list(items) => concat([[7], items.flat_map(plain_bytes), [10]])
     :set(members) => concat([[8], in_order(members.map(plain_bytes)), [10]])
     :map(entries) => {
@@ -48,32 +68,56 @@ fn plain_bytes(tree: Tree) -> List<u8> {
   }
 }
 
+fn whole_bytes(n: i128) -> List<u8> {
+  if i128(F64(n)) == n { return plain_bytes(:float(F64(n))) }
+  if n > 0 { concat([[11], u64(n).le_bytes()]) } else { concat([[12], u64(-n).le_bytes()]) }
+}
+
 fn in_order(strings: [List<u8>]) -> List<u8> { Set.of(strings).keys().sorted().flatten() }
 
 // There are few leaves, so that trees are often the same, or nearly so.
 fn any_tree(edit rng: Rng, depth: Int) -> Tree {
   size = rng.below(4)
-  match rng.below(if depth == 0 { 4 } else { 10 }) {
+  match rng.below(if depth == 0 { 5 } else { 11 }) {
     0 => :int([0, 1, 256, -1][size])
     1 => :unsigned(1)
     2 => :float([0.0, -0.0, 0.0 / 0.0, F64.from_bits(u64.max_value())][size])
     // A line feed is also the byte that ends a group.
     3 => :text("\n".repeat(size * size * size * size))
-    4 | 5 => :list(List.filled_by(size, _ => any_tree(edit rng, depth - 1)))
-    6 | 7 => :set(List.filled_by(size, _ => any_tree(edit rng, depth - 1)))
+    4 => :number(any_number(edit rng))
+    5 | 6 => :list(List.filled_by(size, _ => any_tree(edit rng, depth - 1)))
+    7 | 8 => :set(List.filled_by(size, _ => any_tree(edit rng, depth - 1)))
     else => :map(
       List.filled_by(size, _ => (any_tree(edit rng, depth - 1), any_tree(edit rng, depth - 1)))
     )
   }
 }
 
-// The same tree, with every set and map in another order and with some repeats.
+fn any_number(edit rng: Rng) -> Number {
+  if rng.chance(0.2) { return :float([0.5, -0.0, 0.0 / 0.0][rng.below(3)]) }
+  large = i128(1) << 53
+  values = [0, 1, -1, large, large + 1, -large - 1, (i128(1) << 64) - large - 1]
+  written(values[rng.below(values.size)], edit rng)
+}
+
+// A whole number, made from any of the types that hold it.
+fn written(n: i128, edit rng: Rng) -> Number {
+  var ways = List<Number>()
+  if Int.of(n) is some(int) { ways.push(:int(int)) }
+  if u64.of(n) is some(unsigned) { ways.push(:unsigned(unsigned)) }
+  if i128(F64(n)) == n { ways.push(:float(F64(n))) }
+  ways[rng.below(ways.size)]
+}
+
+// The same tree, with every set and map in another order and with some repeats, and every number
+// made afresh.
 fn restated(tree: Tree, edit rng: Rng) -> Tree {
   match tree {
     :list(items) => :list(items.map(item => restated(item, edit rng)))
     :set(members) => :set(jumbled(members, edit rng).map(member => restated(member, edit rng)))
     :map(entries) => :map(jumbled(entries, edit rng)
       .map(((name, value)) => { (restated(name, edit rng), restated(value, edit rng)) }))
+    :number(number) if whole(number) is some(n) => :number(written(n, edit rng))
     else => tree
   }
 }
@@ -90,6 +134,7 @@ fn as_document(tree: Tree) -> Document {
     :unsigned(n) => Document.of(:unsigned(n))
     :float(x) => Document.of(:float(x))
     :text(text) => Document.of(:text(text))
+    :number(number) => Document.of(:number(number))
     :list(items) => Document.list(items.map(item => as_document(item)))
     :set(members) => Document.set(members.map(member => as_document(member)))
     :map(entries) =>
@@ -129,6 +174,7 @@ fn hash_as_values(parts: [Tree], done: [Value], seed: u64) -> keyhash.Hash128 {
     :unsigned(n) => :unsigned(n)
     :float(x) => :float(x)
     :text(text) => :text(text)
+    :number(number) => :number(number)
     :list(_) => :list(held)
     :set(_) => :set(held)
     :map(_) => :map(pairs)
