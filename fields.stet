@@ -30,9 +30,18 @@ pub type Field =
   // Counts by its value alone, and is the same field as the float of that value.
   | number(Number)
 
-// Whether two fields have the same type and value.
+// Whether two fields have the same type and value, with floats and numbers as one type.
 pub spec fn Field.is_same_as(self, other: Field) -> Bool {
-  self == other or (self is :float(a) and other is :float(b) and a.is_nan() and b.is_nan())
+  if @as_number() is some(a) and other.as_number() is some(b) { return a.is_same_as(b) }
+  self == other
+}
+
+spec fn Field.as_number(self) -> Number? {
+  match self {
+    :float(value) => :float(value)
+    :number(number) => number
+    else => none
+  }
 }
 
 // The bytes that a field is fed to the mixer as.
@@ -200,13 +209,15 @@ internal inline fn Field.contents(self) -> [u8] {
   }
 }
 
-proof fn same_field_has_same_bytes(a: Field, b: Field) {
+internal proof fn same_field_has_same_bytes(a: Field, b: Field) {
   require a.is_same_as(b)
   claim a.encoded() == b.encoded()
+
+  if a.as_number() is some(x) and b.as_number() is some(y) { numbers.header_shows_value(x, y) }
 }
 
 // The bytes say what the first field is, and where it ends.
-proof fn first_field_is_fixed(a: Field, after_a: [u8], b: Field, after_b: [u8]) {
+internal proof fn first_field_is_fixed(a: Field, after_a: [u8], b: Field, after_b: [u8]) {
   require a.encoded() + after_a == b.encoded() + after_b
   claim a.is_same_as(b) and after_a == after_b
 
@@ -217,6 +228,7 @@ proof fn first_field_is_fixed(a: Field, after_a: [u8], b: Field, after_b: [u8]) 
   prove left[0] == a.tag() and right[0] == b.tag()
   prove left[1..9] == a.word().le_bytes()[..] and right[1..9] == b.word().le_bytes()[..]
   bytes_fix_word(a.word(), b.word())
+  if a.as_number() is some(x) and b.as_number() is some(y) { numbers.header_shows_value(x, y) }
 }
 
 proof fn bytes_fix_word(a: u64, b: u64) {

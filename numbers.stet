@@ -9,8 +9,51 @@ pub module
 
 must not panic
 
+part proofs/numbers
+
 // `==` compares these as they were written. To compare them as keys, make documents of them.
 pub type Number = int(Int) | unsigned(u64) | float(F64)
+
+// Whether two numbers have exactly the same value, or are both NaN.
+pub spec fn Number.is_same_as(self, other: Number) -> Bool {
+  match (self, other) {
+    (:float(a), :float(b)) => a == b or (a.is_nan() and b.is_nan())
+    (:float(a), _) => has_value(a, other.whole())
+    (_, :float(b)) => has_value(b, @whole())
+    else => @whole() == other.whole()
+  }
+}
+
+spec fn Number.whole(self) -> Int {
+  require self is not :float(_)
+
+  match self {
+    :int(value) => value
+    :unsigned(value) => value
+    :float(_) => never
+  }
+}
+
+// Whether a float is exactly some int or unsigned.
+spec fn has_value(float: F64, whole: Int) -> Bool {
+  if whole == 0 { float == 0.0 } else { stands_for(float.bits(), whole < 0, whole.abs()) }
+}
+
+// By IEEE 754, a float's bits stand for a sign and the magnitude digits * 2^place / 2^52.
+spec fn stands_for(bits: u64, is_negative: Bool, magnitude: Int) -> Bool {
+  place = Int(bits >> 52) % 2048 - 1023
+  digits = (1 << 52) + Int(bits % (1 << 52))
+  (bits >> 63 == 1) == is_negative and 0 <= place < 64 and digits << place == magnitude << 52
+}
+
+// Two numbers are fed as the same bytes exactly when they have the same value.
+internal proof fn header_shows_value(a: Number, b: Number) {
+  claim (a.header() == b.header()) == a.is_same_as(b)
+
+  if a is :float(x) and b is not :float(_) { float_is_found(b, x) }
+  if b is :float(x) and a is not :float(_) { float_is_found(a, x) }
+  if a is not :float(_) and b is not :float(_) { wholes_stay_apart(a, b) }
+}
 
 // These numbers are part of the hash's definition. fields.stet and nested.stet have the other tags.
 const float_tag: u8 = 4

@@ -4,6 +4,7 @@ import ./documents { Document }
 import ./fields { Field }
 import ./keyhash { Hash128 }
 import ./nested { Refusal, Value }
+import ./numbers { Number }
 import ./quality
 
 // The same bytes and seed give the same hash, however the input is divided. Each size is that of
@@ -49,6 +50,37 @@ pub fn same_keys_have_same_hash(a: [Value], b: [Value], edit room: [u8], seed: u
   proof nested.bytes_show_sameness(a, b)
   nested.hash64(a, edit room, seed) == nested.hash64(b, edit room, seed)
     and nested.hash128(a, edit room, seed) == nested.hash128(b, edit room, seed)
+}
+
+// A number's hash doesn't depend on the type that it was made from.
+pub fn same_numbers_have_same_hash(a: Number, b: Number, seed: u64) -> Bool {
+  proved require a.is_same_as(b)
+  claim result
+  claim never allocates
+
+  proof fields.same_fields_share_bytes([:number(a)], [:number(b)])
+  fields.hash64([:number(a)], seed) == fields.hash64([:number(b)], seed)
+    and fields.hash128([:number(a)], seed) == fields.hash128([:number(b)], seed)
+}
+
+// A caller who made floats by hand can make numbers of them, and keep their hashes.
+pub proof fn number_is_fed_as_its_float(value: F64) {
+  claim Field.number(:float(value)).encoded() == Field.float(value).encoded()
+}
+
+// Two ids are never taken for one, however large they are, and a number is never a plain integer.
+pub proof fn different_ids_never_share_bytes(a: Int, b: Int, c: u64, d: u64) {
+  claim (Field.number(:int(a)).encoded() == Field.number(:int(b)).encoded()) == (a == b)
+  claim (Field.number(:int(a)).encoded() == Field.number(:unsigned(c)).encoded()) == (a == c)
+  claim (Field.number(:unsigned(c)).encoded() == Field.number(:unsigned(d)).encoded()) == (c == d)
+  claim every number: Number {
+    Field.number(number).encoded() != Field.int(a).encoded()
+      and Field.number(number).encoded() != Field.unsigned(c).encoded()
+  }
+
+  numbers.header_shows_value(:int(a), :int(b))
+  numbers.header_shows_value(:int(a), :unsigned(c))
+  numbers.header_shows_value(:unsigned(c), :unsigned(d))
 }
 
 // Documents are equal exactly when the values that they were made of are the same.

@@ -24,7 +24,7 @@ pub spec fn Value.is_same_as(self, other: Value) -> Bool {
       and (every b in others {
         any a in entries { a.0.is_same_as(b.0) and a.1.is_same_as(b.1) }
       })
-    :float(a) => other is :float(b) and (a == b or (a.is_nan() and b.is_nan()))
+    :float(_) | :number(_) => @field() is some(a) and other.field() is some(b) and a.is_same_as(b)
     else => self == other
   }
 }

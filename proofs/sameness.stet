@@ -7,12 +7,12 @@ part of nested
 spec fn token_size(bytes: [u8]) -> Int {
   claim result >= 1
 
-  if bytes.size == 0 or bytes[0] >= list_tag { return 1 }
-  if bytes.size < 9 or bytes[0] < 5 { 9 } else { 9 + bytes[1..9].load_le64(0) }
+  if bytes.size == 0 or list_tag <= bytes[0] <= end_tag { return 1 }
+  if bytes.size >= 9 and 5 <= bytes[0] <= 6 { 9 + bytes[1..9].load_le64(0) } else { 9 }
 }
 
 spec fn depth_change(tag: u8) -> Int {
-  if tag < list_tag { 0 } else if tag < end_tag { 1 } else { -1 }
+  if list_tag <= tag < end_tag { 1 } else if tag == end_tag { -1 } else { 0 }
 }
 
 // Whether some bytes are tokens that end `open` groups, and stop there.
@@ -252,7 +252,11 @@ proof fn fields_agree(a: Value, b: Value) {
   require a.field() is not none, b.field() is not none
   claim is_shown_by_bytes(a, b)
 
-  if a.field() is some(x) and b.field() is some(y) { prove a.is_same_as(b) == x.is_same_as(y) }
+  if a.field() is some(x) and b.field() is some(y) {
+    prove a.is_same_as(b) == x.is_same_as(y)
+    if x.is_same_as(y) { fields.same_field_has_same_bytes(x, y) }
+    if x.encoded() == y.encoded() { fields.first_field_is_fixed(x, [], y, []) }
+  }
 }
 
 proof fn values_agree(a: Value, b: Value) {
