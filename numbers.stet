@@ -51,6 +51,8 @@ internal proof fn header_shows_value(a: Number, b: Number) {
   claim (a.header() == b.header()) == a.is_same_as(b)
 
   if a is :float(x) and b is not :float(_) { float_is_found(b, x) }
+
+  // The other way round is the same.
   if b is :float(x) and a is not :float(_) { float_is_found(a, x) }
   if a is not :float(_) and b is not :float(_) { wholes_stay_apart(a, b) }
 }

@@ -14,10 +14,7 @@ proof fn bits_are_found(bits: u64, is_negative: Bool, magnitude: u64) {
   claim whole_header(is_negative, magnitude) == (float_tag, bits)
 
   place = Int(bits >> 52) % 2048 - 1023
-  digits = (1 << 52) + Int(bits % (1 << 52))
-  prove magnitude.leading_zeros() == 63 - place by { cases place }
-  prove magnitude <<% (63 - place) == digits * 2048 by { cases place }
-  prove whole_header(is_negative, magnitude).0 == float_tag
+  prove magnitude.leading_zeros() == 63 - place
   bits_are_right(is_negative, magnitude)
   only_one_float(bits, whole_header(is_negative, magnitude).1, is_negative, magnitude)
 }
@@ -28,9 +25,9 @@ proof fn only_one_float(a: u64, b: u64, is_negative: Bool, magnitude: u64) {
 
   place = Int(a >> 52) % 2048 - 1023
   other_place = Int(b >> 52) % 2048 - 1023
-  prove magnitude.leading_zeros() == 63 - place by { cases place }
-  prove magnitude.leading_zeros() == 63 - other_place by { cases other_place }
-  prove a % (1 << 52) == b % (1 << 52) by { cases place }
+  prove magnitude.leading_zeros() == 63 - place
+  prove magnitude.leading_zeros() == 63 - other_place
+  prove a % (1 << 52) == b % (1 << 52)
 }
 
 proof fn float_is_found(number: Number, float: F64) {

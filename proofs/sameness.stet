@@ -253,7 +253,6 @@ proof fn fields_agree(a: Value, b: Value) {
   claim is_shown_by_bytes(a, b)
 
   if a.field() is some(x) and b.field() is some(y) {
-    prove a.is_same_as(b) == x.is_same_as(y)
     if x.is_same_as(y) { fields.same_field_has_same_bytes(x, y) }
     if x.encoded() == y.encoded() { fields.first_field_is_fixed(x, [], y, []) }
   }
