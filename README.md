@@ -39,11 +39,31 @@ fn main() {
 ```
 
 - `hash64` is the low half of `hash128`. A hasher gives either at any time, and can carry on afterward.
-- A field is `:text`, `:bytes`, `:int`, `:unsigned`, `:float`, `:bool` or `:absent`.
+- A field is `:text`, `:bytes`, `:int`, `:unsigned`, `:float`, `:number`, `:bool` or `:absent`.
 - The collision check takes any key that a Set can hold. For keys of fields, floats or groups, give it documents, as below.
 - A bias is 0 if an output bit flips in half of the trials, and 1 if it always or never does. A finite sample always shows some, so pick a limit of at least `quality.chance_bias(key_size, samples)`. A perfect hash goes above that in fewer than 1 run in 10,000. For the default 10,000 samples it's 0.06 with keys of 4 to 32 bytes, and 0.066 with keys of 1 KB. With fewer than 100 samples it may be 1, which flags nothing.
 
 demo/main.stet is a longer tour, bench/main.stet times the hash at each size, and bench/load.stet times a data service's work. Build any of them as in `stet build demo/main.stet -o tmp/demo`.
+
+## Numbers
+The plain fields `:int(20)`, `:unsigned(20)` and `:float(20.0)` all differ. A `:number` counts by its value alone. **Use it for parsed requests,** where one client's 20 is another's 20.0, and wherever services hold one value in different types.
+
+```stet
+import you/keyhash/fields
+
+fn main() {
+  Console.print(fields.hash64([:number(:int(20))]).hex(16))  // bb02bed5a5d3bafc
+  Console.print(fields.hash64([:number(:unsigned(20))]).hex(16))  // bb02bed5a5d3bafc
+  Console.print(fields.hash64([:number(:float(20.0))]).hex(16))  // bb02bed5a5d3bafc
+  Console.print(fields.hash64([:float(20.0)]).hex(16))  // bb02bed5a5d3bafc
+}
+```
+
+- A number goes wherever a field can, as in `key.add(:number(:int(n)))` or `Document.of(:number(:float(x)))`. What it holds is a `numbers.Number`. Making one is never refused, and doesn't allocate.
+- It's the same field as the plain float of that value, so 0.0 is -0.0, and all NaNs are one. It's never the same as a plain int or unsigned.
+- **A number is never rounded.** A float holds every whole number from -2^53 to 2^53, but only some beyond those. One that no float holds, such as 2^53 + 1, is a key of its own, whether it's made from an int or an unsigned. Give it as one of those, since a parser that reads it as a float has already rounded it.
+- If you turn numbers into floats by hand, you can switch and keep your stored hashes, except for the values that your conversion rounded. Those shared a hash with their neighbors, and now get their own.
+- If you `match` on a `Field` or a `Value` with no `else`, it needs an arm for `:number`.
 
 ## Lists, sets and maps
 A key can hold three kinds of group, and each can hold any fields and other groups. In a list, order and repeats count. In a set, neither does. A map is a set of entries, each a name and a value, so one name with two values is two entries.
@@ -85,7 +105,7 @@ fn main() {
 ```
 
 - All three ways give a key the same hash, and a flat key has the one that `fields` gives it. They mix, too: `Value.of` converts a `Field`, `:document(d)` is a value, and `nested.Hasher.after` carries on from a `fields.Hasher`.
-- For a parsed request, write a function that calls itself on each child, and passes the results to `Document.list`, `Document.set` or `Document.map`. Each of those copies what it's given, so building a document takes time in proportion to its size times its depth.
+- For a parsed request, write a function that gives each number as a `:number`, calls itself on each child, and passes the results to `Document.list`, `Document.set` or `Document.map`. Each of those copies what it's given, so building a document takes time in proportion to its size times its depth.
 - **Room.** `nested.room_for(key)` says how many bytes a key needs. That's twice the size of its largest set or map, counting repeats, plus 16 bytes for each member or entry in it at any depth. Whatever is in no set or map needs none. A set or a map that would need more than 2^48 bytes is refused, and so is a document that would take as much to build.
 - **Depth.** One `Value` may have up to 128 groups inside one another. Documents and lists that come item by item don't count toward that. A document may be of any depth, and 2^56 lists may be open.
 - **Refusals.** A call fails with a `nested.Refusal` if a value is too deep or has too little room, if you ask for a hash while a list is open, or if you end a list when none is. The hasher is left as it was.
@@ -103,6 +123,11 @@ A key's hash is the hash of its parts' bytes, one after another. A field is a by
 | float | `04` | its IEEE 754 bits, but 0 for -0.0, and 0x7ff8000000000000 for any NaN | |
 | text | `05` | its size in bytes | its UTF-8 |
 | bytes | `06` | their size | themselves |
+| number, if a float has exactly its value | `04` | that float's word, as above | |
+| any other number, if it's positive | `0b` | itself | |
+| any other number, if it's negative | `0c` | its magnitude, and not its two's complement | |
+
+A number that's made from a float always takes the first of those rows. One that's made from an int or an unsigned takes it if it's 0, or if its magnitude is below 2^53 once its trailing zero bits are dropped.
 
 | Group | Bytes |
 |-|-|
@@ -114,6 +139,12 @@ An entry's bytes are its name's and then its value's. Members and entries are so
 
 | Key | Bytes |
 |-|-|
+| number(20) | `04 0000000000003440` |
+| number(-3) | `04 00000000000008c0` |
+| number(2^53) | `04 0000000000004043` |
+| number(2^53 + 1) | `0b 0100000000002000` |
+| number(-2^53 - 1) | `0c 0100000000002000` |
+| number(2^53 + 2) | `04 0100000000004043` |
 | [2, 1] | `07 020200000000000000 020100000000000000 0a` |
 | set(1, 256, 1) | `08 020001000000000000 020100000000000000 0a` |
 | map("aa": [], "b": set()) | `09 05010000000000000062 080a 0502000000000000006161 070a 0a` |
@@ -150,7 +181,8 @@ The 128-bit hash is for telling apart very many ordinary inputs. A pair that's c
 ## What's proved
 Hashing:
 - The same bytes and seed give the same hash, however the input is divided.
-- Two lists of fields are fed to the mixer as the same bytes exactly when they're equal, and a list's hash is the hash of those bytes. As floats, 0.0 and -0.0 are one field, and so are all NaNs.
+- Two lists of fields are fed to the mixer as the same bytes exactly when they're the same, and a list's hash is the hash of those bytes. As floats, 0.0 and -0.0 are one field, and so are all NaNs.
+- Two numbers, or a number and a plain float, are the same field exactly when they have the same value, however large it is and whatever types they were made from. A number never has the bytes of any other plain field. The proof reads a float's value from its IEEE 754 bits (numbers.stet).
 - Hashing bytes, pieces or fields never allocates and never panics.
 - `hash64` is the low half of `hash128`.
 - The branch-free code for 8 to 32 bytes mixes the same words as a plain `if` on the size would.
@@ -181,7 +213,7 @@ Where those proofs stop:
 
 ## What's only tested
 - The hash's values: against the plain version at every size up to 800 bytes, and against fixed hashes from a separate version in C, up to a stream of 4.3 GB.
-- That the bytes of a group are those in the tables above. tests/groups.tests also compares random nested keys with a plain model.
+- That the bytes of a field or a group are those in the tables above, and so that a key with no number has the hash that it had before there were numbers. numbers.tests compares whole numbers with the floats that Stet's own conversion gives. tests/groups.tests also compares random nested keys with a plain model.
 - Which reason a refusal gives, that `Document.list`, `set` and `map` refuse nothing that fits, and how long large groups take.
 - That hashes are the same on any machine. test/known.stet has hashes from the plain version. test/versions.py runs it with the code for SSE, AVX2 and AVX-512 in turn, and checks which ran. test/targets.sh runs it as JavaScript and as Wasm. The first needs gdb and a processor with AVX-512, the second needs node, and each says if it had to skip. Nothing has been run on arm64.
 - Its quality: the spread of key bits and seed bits on each path, and collisions among counters, names, runs of zeros and keys with two bits set (test/statistics.stet). It hasn't been through SMHasher.

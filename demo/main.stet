@@ -1,4 +1,4 @@
-// A tour of the package: a key, a stream, keys of fields and of sets, and the quality checks.
+// A tour of the package: a key, a stream, keys of fields, numbers and sets, and the quality checks.
 
 import keyhash { Hash128 }
 import keyhash/fields
@@ -22,6 +22,9 @@ fn main() {
 
   Console.print("\n(ab, c):   {fields.hash64([:text("ab"), :text("c")]).hex(16)}")
   Console.print("(a, bc):   {fields.hash64([:text("a"), :text("bc")]).hex(16)}")
+
+  Console.print("\nnumber(20):   {fields.hash64([:number(:int(20))]).hex(16)}")
+  Console.print("number(20.0): {fields.hash64([:number(:float(20.0))]).hex(16)}")
 
   var room = [u8(0); 256]
   tidy = nested.hash64([:set([:int(1), :int(2)])], edit room)
