@@ -179,36 +179,39 @@ A hasher takes 1.9 KB. The collision check takes about 40 bytes for each key, ho
 The 128-bit hash is for telling apart very many ordinary inputs. A pair that's chosen to suit its structure does far worse than 128 bits suggest. The worst that's known is two inputs of 513 bytes, which differ in four bits and collide for about one seed in 2^57 (keyhash.tests). Nothing rules out a worse one. Nor does a seed keep chosen keys apart from those of another seed: for keys of 16 bytes, changing the seed is the same as flipping a fixed set of their bits.
 
 ## What's proved
+A key is first turned into bytes, and its hash is the hash of those bytes. Different bytes can still get the same hash. How rarely they do is only tested.
+
 Hashing:
 - The same bytes and seed give the same hash, however the input is divided.
-- Two lists of fields are fed to the mixer as the same bytes exactly when they're the same, and a list's hash is the hash of those bytes. As floats, 0.0 and -0.0 are one field, and so are all NaNs.
-- Two numbers, or a number and a plain float, are the same field exactly when they have the same value, however large it is and whatever types they were made from. A number never has the bytes of any other plain field. The proof reads a float's value from its IEEE 754 bits (numbers.stet).
-- Hashing bytes, pieces or fields never allocates and never panics.
+- Two keys, flat or nested, become the same bytes exactly when they're the same key. So the order and the repeats of a set's members or a map's entries never change a hash, at any depth. As floats, 0.0 and -0.0 are the same, and so are all NaNs. sameness.stet has the full definition.
+- Two numbers, or a number and a plain float, are the same field exactly when they have the same value, however large it is and whatever types they were made from. A number is never the same as any other plain field.
+- Hashing bytes, pieces, fields, values or documents never allocates and never panics.
 - `hash64` is the low half of `hash128`.
-- The branch-free code for 8 to 32 bytes mixes the same words as a plain `if` on the size would.
+- The fast code for 8 to 32 bytes gives the same result as the plain code that it replaced (mixer.stet).
 
 Lists, sets and maps:
-- Two keys, flat or nested, are fed to the mixer as the same bytes exactly when they're the same, and a key's hash is the hash of those bytes. So the order and the repeats of members and entries never change it, at any depth. sameness.stet says what "the same" means.
-- A value is refused exactly when it's too deep or has too little room, and `room_for` gives the least room that will do. A call that's refused feeds nothing.
-- A list that comes item by item is fed as it would be whole. A hasher refuses a hash exactly when a list is open, and an end exactly when none is.
+- Hashing a value is refused exactly when it's too deep or has too little room, and `room_for` gives the least room that will do. A call that's refused adds nothing to the key.
+- A list that comes item by item has the same bytes as the whole list. A hasher refuses to give a hash exactly when a list is open, and refuses `end_list` exactly when none is.
 - A document has the bytes of the value that it was made of, so two are equal exactly when those values are the same.
-- Hashing values or documents never allocates and never panics. In JavaScript, Wasm or a library, that takes it that the host has left enough stack for 128 levels.
 
 The avalanche check:
 - An output bit is flagged exactly when its bias, for some input bit, is above your limit. That holds for any hash, at any width. `flagged` is in order, with no bit twice.
-- A bias is the difference between the trials in which a bit flipped and those in which it didn't, divided by all the trials. The one that's reported for an output bit is its worst, and the input bit that's named has it.
+- A bias is the difference between the trials in which a bit flipped and those in which it didn't, divided by all the trials. For each output bit, the report gives its worst bias and an input bit that causes it.
 - Each count in `flips` is the number of sample keys for which flipping just that input bit flipped that output bit.
+- It never panics unless your hash does, for keys of up to 4 GB.
 
 The collision check:
-- `distinct_keys` and `repeated_keys` are exact, and the two keys of `example` really differ, whatever the hash does.
-- `colliding_pairs` is the number of pairs of distinct keys whose hashes agree in their low `bits` bits. `example` is the first such pair to be complete, and is none only if there's no pair.
-
-Neither check panics unless your hash does, given keys of up to 4 GB for the avalanche check, and fewer than 2^63 colliding pairs. They allocate, so they can run out of memory.
+- `distinct_keys` and `repeated_keys` are exact, and the two keys of `example` really differ, however poor the hash is.
+- `colliding_pairs` is the number of pairs of distinct keys whose hashes agree in their low `bits` bits. `example` is the pair whose second key comes earliest, and is none only if there's no pair.
+- With Text keys, it never panics unless your hash does or there are 2^63 colliding pairs or more. With other keys, that's only tested.
 
 Where those proofs stop:
-- `flips`, `colliding_pairs` and which pair is the example are proved for any hash that keeps no state and uses no ports. For one that does, they're only tested.
-- The collision check is proved for any hash of Text keys, for any hash of lists of documents that keeps no state, and for the hashes of numbers that test/statistics.stet uses. If a claim of yours relies on either check, `stet prove` proves it again for your keys and your hash, which can take a minute.
-- They assume that a parallel loop gives a plain loop's result, and that std and `random` keep their claims.
+- The collision check is proved for keys that are Text or lists of documents. For another type of key, write a claim that relies on the check, and `stet prove` proves it again for your keys and your hash, which can take a minute.
+- If your hash keeps state or uses ports, then `flips`, `colliding_pairs` and which pair is the example are only tested. Unless the keys are Text, so is the rest of the collision report.
+- Both checks allocate, and so does building a document, so they can run out of memory.
+- "Never allocates" doesn't cover JavaScript, where hashing does allocate.
+- In JavaScript, Wasm or a library, "never panics" assumes that the host has left enough stack for groups that are 128 deep.
+- The proofs assume that a parallel loop gives a plain loop's result, and that std and `random` keep their claims. They read a float's value from its IEEE 754 bits (numbers.stet).
 - They're about the source, and not the machine code for each processor.
 
 ## What's only tested
