@@ -1,5 +1,23 @@
 # Reviews
 
+## 2027-01-07, second review, of b5ddf20
+**No bug found.** This one looked where the review below didn't, again from callers that weren't committed.
+
+- **Patterned keys.** 389 families, 746 million hashes in all: sequences of two kinds of block, sign bits flipped along and across the lanes, short cycles, two or three set bits, and grids of seeds and keys. All but the grids ran with seed 0 and with the three seeds that cancel a salt. Each collided as chance would at 32 bits, and never at 64. Pairs of output bits flipped independently, at seven sizes from 4 to 264 bytes.
+- **Other types of key.** The collision check gave the known counts for a million keys each of numbers, tuples, arrays, records, slices, documents, `Frozen` and `Box`, in under 0.2 s. So it did with a key 30,000 levels deep. It took 27 to 39 bytes for each key.
+- **Callers at once.** The collision check gave the same count from eight C threads, in a parallel loop and inside another check's hash. So did both checks in four tasks whose hash sleeps.
+- **Other builds.** Both checks, hashes made at build time, and 300 hashers that were copied and moved in a Map agreed in native code, `--dev`, JavaScript and Wasm, and under valgrind. This toolchain can't build for arm64, so that's still untried.
+- **From C.** Every size up to 20 KB, against an unreadable page at either end, whole and in pieces. NaNs with payloads, and the smallest floats in a host that flushes them to zero.
+- **Large groups.** A set with a member of 4.3 GB hashed as its bytes in README.md do, and so did one of 1.1 GB in Wasm. Sets of 100,000 members that share 1 KB, or that lie inside 127 maps, took under 1 s, or up to 10 s in JavaScript.
+- **Callers from before numbers.** The old demo, test/known.stet and test/large_groups.stet work unchanged. bench/load.stet gives the same answers, in the same time within this machine's noise. A caller's `stet release` and `stet prove deps` pass.
+- **`chance_bias`.** By the exact odds, a false alarm came at worst 0.71 times in 10,000, for keys of 32, 33 and 1,024 bytes, at every count of samples from 30 to 6,000 and a spread up to 100,000. For 1 byte, allowing for repeated keys, it was far rarer.
+
+### Known gaps, for the owner to decide
+The code hasn't changed, so the five below still stand. These two are new, and README.md mentions neither.
+
+1. **`==` on a `Field` or a `Value` tells apart numbers that are one key.** `:number(:int(20))` and `:number(:float(20.0))` have one hash, but `==` says false. A cache that confirms a hit that way, as the first gap below might suggest, still misses on the ticket's own example. Their documents are equal, so it should compare those. Only a comment in numbers.stet says so.
+2. **The avalanche check passes a hash whose output bits all flip together.** Copy the lowest bit of `hash64` into all 128, and keys of 16 bytes get "0 of 128 output bits have a bias above 0.06", though that hash has only two values. The check judges each bit alone, as SPEC.md asks. The collision check does catch it, with 249,824 pairs among 1,000 names, so someone who's judging another hash has to run both.
+
 ## 2027-01-07, of e7d6180
 **No bug found.** Everything was tried from a separate program that adds the package, as a user would.
 
