@@ -76,6 +76,9 @@ pub proof fn same_fields_share_bytes(a: [Field], b: [Field]) {
   }
 }
 
+// Whether two lists of fields are the same key.
+pub fn is_same_key(a: [Field], b: [Field]) -> Bool { a == b }
+
 // Returns the 64-bit hash of a list of fields.
 pub inline fn hash64(fields: [Field], seed: u64 = 0) -> u64 {
   claim every bytes: [u8] {

@@ -1,5 +1,7 @@
 import codec
 import random
+import sim
+import ./documents { Document }
 import ./tests/plain
 
 test "each type of field is fed as the documented bytes" {
@@ -128,4 +130,55 @@ test "a field that ends at or beside the end of the first block" {
       expect hash128([:bytes(first), :text(second)]) == keyhash.hash128(bytes)
     }
   }
+}
+
+// Compares two keys, and expects the same answer in either order, with no allocation.
+fn compare(a: [Field], b: [Field]) -> Bool {
+  var answers = (false, false)
+  expect sim.bytes_allocated(() => { answers = (is_same_key(a, b), is_same_key(b, a)) }) == 0
+  expect answers.0 == answers.1
+  answers.0
+}
+
+test "a price is the same key, however its number was made" {
+  price: List<Field> = [:text("price"), :number(:int(20))]
+  expect hash64(price) == 0xd6bb_664f_3fba_a6ab
+  expect compare(price, [:text("price"), :number(:float(20.0))])
+  expect compare(price, [:text("price"), :number(:unsigned(20))])
+  expect compare(price, [:text("price"), :float(20.0)])
+  expect not compare(price, [:text("price"), :int(20)])
+  expect not compare(price, [:number(:int(20)), :text("price")])
+}
+
+test "zeros are the same key, and so are NaNs" {
+  nan = F64.from_bits(0x7ff8_0000_0000_0000)
+  expect compare([:float(0.0)], [:float(-0.0)])
+  expect compare([:float(nan)], [:float(F64.from_bits(0xfff8_0000_0000_0001))])
+  expect compare([:float(nan)], [:float(nan)])
+}
+
+test "a number that no float holds is compared by its exact value" {
+  id = (1 << 53) + 1
+  expect compare([:number(:int(id))], [:number(:unsigned(u64(id)))])
+  expect not compare([:number(:int(id))], [:number(:float(F64(1 << 53)))])
+  expect not compare([:number(:int(id))], [:number(:int(-id))])
+}
+
+test "keys differ if their fields' count, boundaries or types do" {
+  expect compare([], [])
+  expect not compare([], [:absent])
+  expect not compare([:text("ab"), :text("c")], [:text("a"), :text("bc")])
+  expect not compare([:text("a")], [:bytes([0x61])])
+  expect not compare([:int(1), :int(2)], [:int(1), :int(2), :int(3)])
+}
+
+test "two keys with one 128-bit hash aren't the same key" {
+  zeros = [u8(0); 23]
+  forged = codec.from_hex("010000000000000900000000000000005d71eb501685c8")
+    else panic("the digits are hex")
+
+  expect "{hash128([:bytes(zeros)])}" == "3ca42b3cce795f6ac52fb7a5d2375111"
+  expect "{hash128([:bytes(forged)])}" == "3ca42b3cce795f6ac52fb7a5d2375111"
+  expect not compare([:bytes(zeros)], [:bytes(forged)])
+  expect Document.of(:bytes(zeros)) != Document.of(:bytes(forged))
 }
