@@ -77,7 +77,13 @@ pub proof fn same_fields_share_bytes(a: [Field], b: [Field]) {
 }
 
 // Whether two lists of fields are the same key.
-pub fn is_same_key(a: [Field], b: [Field]) -> Bool { a == b }
+pub fn is_same_key(a: [Field], b: [Field]) -> Bool {
+  claim result == (encoded(a) == encoded(b))
+  claim result == (a.size == b.size and every i in 0..a.size { a[i].is_same_as(b[i]) })
+  claim never allocates
+
+  a == b
+}
 
 // Returns the 64-bit hash of a list of fields.
 pub inline fn hash64(fields: [Field], seed: u64 = 0) -> u64 {

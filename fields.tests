@@ -182,3 +182,49 @@ test "two keys with one 128-bit hash aren't the same key" {
   expect not compare([:bytes(zeros)], [:bytes(forged)])
   expect Document.of(:bytes(zeros)) != Document.of(:bytes(forged))
 }
+
+// Each row has the ways to write one field, and no two rows are the same field.
+fn spellings() -> List<List<Field>> {
+  id = (1 << 53) + 1
+  [
+    [:absent],
+    [:bool(false)],
+    [:bool(true)],
+    [:int(0)],
+    [:int(-1)],
+    [:unsigned(0)],
+    [:unsigned(u64.max_value())],
+    [:float(0.0), :float(-0.0), :number(:float(-0.0)), :number(:int(0)), :number(:unsigned(0))],
+    [:float(-1.0), :number(:float(-1.0)), :number(:int(-1))],
+    [:float(F64.nan()), :float(F64.from_bits(u64.max_value())), :number(:float(F64.nan()))],
+    [:float(F64(1 << 53)), :number(:int(1 << 53))],
+    [:number(:int(id)), :number(:unsigned(u64(id)))],
+    [:number(:int(-id))],
+    [:text("")],
+    [:text("ab")],
+    [:text("ac")],
+    [:bytes([])],
+    [:bytes("ab")],
+    [:bytes("ac")],
+  ]
+}
+
+test "a key is the same just when a field is respelled, wherever that is" (seed: u64) {
+  var rng = random.new(seed), a = List<Field>(), b = List<Field>()
+  rows = spellings()
+  for _ in 0..1 + rng.below(4) {
+    row = rows[rng.below(rows.size)]
+    a.push(row[rng.below(row.size)])
+    b.push(row[rng.below(row.size)])
+  }
+
+  at = rng.below(a.size)
+  expect compare(a, b) and not compare(a, b[..at])
+  for mine, row in rows {
+    a[at] = row[rng.below(row.size)]
+    for theirs, others in rows {
+      b[at] = others[rng.below(others.size)]
+      expect compare(a, b) == (mine == theirs)
+    }
+  }
+}
