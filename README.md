@@ -149,6 +149,30 @@ An entry's bytes are its name's and then its value's. Members and entries are so
 | set(1, 256, 1) | `08 020001000000000000 020100000000000000 0a` |
 | map("aa": [], "b": set()) | `09 05010000000000000062 080a 0502000000000000006161 070a 0a` |
 
+## Comparing keys
+**Plain `==` isn't sameness, for fields or for groups.** On a `Field`, a `Number` or a `Value`, it compares what was written. So it tells number(20) from number(20.0), a NaN from itself, and a set or a map from the same one in another order.
+
+- For flat keys, use `fields.is_same_key(a, b)`. It's true exactly when they reach the mixer as the same bytes, whatever their hashes are. It doesn't allocate, and is never refused.
+- For keys with groups, make a document of each part with `Document.of`, and compare those with `==`. Building them allocates.
+
+```stet
+import you/keyhash/documents { Document }
+import you/keyhash/fields { Field }
+import you/keyhash/nested { Value }
+
+fn main() {
+  stored: List<Field> = [:text("price"), :number(:int(20))]
+  asked: List<Field> = [:text("price"), :number(:float(20.0))]
+  Console.print("{stored == asked}")  // false
+  Console.print("{fields.is_same_key(stored, asked)}")  // true
+
+  rising: List<Value> = [:int(1), :int(2)]
+  falling: List<Value> = [:int(2), :int(1)]
+  Console.print("{Value.set(rising) == Value.set(falling)}")  // false
+  Console.print("{Document.of(:set(rising)) == Document.of(:set(falling))}")  // true
+}
+```
+
 ## How it works
 A key of up to 32 bytes takes at most four multiplications, or five for 128 bits, and seed 0 saves one. Up to 256 bytes go through two chains of those (mixer.stet). Longer input runs through 16 independent accumulators in vector registers (lanes.stet). tests/plain.tests defines the same hash in plain code, which is the place to start a port.
 
@@ -185,7 +209,8 @@ Hashing:
 - The same bytes and seed give the same hash, however the input is divided.
 - Two keys, flat or nested, become the same bytes exactly when they're the same key. So the order and the repeats of a set's members or a map's entries never change a hash, at any depth. As floats, 0.0 and -0.0 are the same, and so are all NaNs. sameness.stet has the full definition.
 - Two numbers, or a number and a plain float, are the same field exactly when they have the same value, however large it is and whatever types they were made from. A number is never the same as any other plain field.
-- Hashing bytes, pieces, fields, values or documents never allocates and never panics.
+- `fields.is_same_key` is true exactly when two flat keys become the same bytes, and so exactly when they're the same key.
+- Hashing bytes, pieces, fields, values or documents never allocates and never panics, and nor does `fields.is_same_key`.
 - `hash64` is the low half of `hash128`.
 - The fast code for 8 to 32 bytes gives the same result as the plain code that it replaced (mixer.stet).
 

@@ -19,6 +19,8 @@ import ./numbers { Number }
 
 // `absent` is for an optional that has no value. As floats, 0.0 and -0.0 are the same field, and so
 // are all NaNs. For a key that holds a list, a set or a map, see nested.stet.
+//
+// Careful: `==` compares fields as they were written. To compare keys, use `is_same_key`.
 pub type Field =
   | absent
   | bool(Bool)
@@ -76,13 +78,28 @@ pub proof fn same_fields_share_bytes(a: [Field], b: [Field]) {
   }
 }
 
-// Whether two lists of fields are the same key.
+// Whether two lists of fields are the same key, which is when they're fed as the same bytes. Use it
+// to confirm a cache's hit, since different keys can have one hash.
 pub fn is_same_key(a: [Field], b: [Field]) -> Bool {
   claim result == (encoded(a) == encoded(b))
   claim result == (a.size == b.size and every i in 0..a.size { a[i].is_same_as(b[i]) })
   claim never allocates
 
-  a == b
+  is_same = a.size == b.size and every i in 0..a.size { a[i].is_fed_like(b[i]) }
+  prove every x in a {
+    every y in b { x.is_fed_like(y) == x.is_same_as(y) }
+  } by {
+    if x.is_same_as(y) { same_field_has_same_bytes(x, y) }
+    if x.encoded() == y.encoded() { first_field_is_fixed(x, [], y, []) }
+  }
+
+  proof if is_same { same_fields_share_bytes(a, b) }
+  proof if encoded(a) == encoded(b) { only_same_fields_share_bytes(a, b) }
+  is_same
+}
+
+inline fn Field.is_fed_like(self, other: Field) -> Bool {
+  @tag() == other.tag() and @word() == other.word() and @contents() == other.contents()
 }
 
 // Returns the 64-bit hash of a list of fields.

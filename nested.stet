@@ -32,6 +32,8 @@ pub const depth_limit = 128
 
 // A field, or a group of values. It only borrows what it holds, so one that's written out in the
 // code needs no allocation. For one whose shape isn't known until run time, see documents.stet.
+//
+// Careful: `==` compares values as they were written. To compare keys, make documents of them.
 pub type Value =
   | absent
   | bool(Bool)

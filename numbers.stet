@@ -11,7 +11,7 @@ must not panic
 
 part proofs/numbers
 
-// `==` compares these as they were written. To compare them as keys, make documents of them.
+// `==` compares these as they were written. To compare them as keys, use `fields.is_same_key`.
 pub type Number = int(Int) | unsigned(u64) | float(F64)
 
 // Whether two numbers have exactly the same value, or are both NaN.

@@ -2,7 +2,7 @@
 // groups and numbers. versions.py runs it again as other processors would.
 
 import keyhash { Hash128 }
-import keyhash/fields
+import keyhash/fields { Field }
 import keyhash/nested { Value }
 import keyhash/numbers { Number }
 import keyhash/quality
@@ -99,6 +99,18 @@ fn check_numbers() {
   }
 }
 
+// Every target has to compare keys as it feeds them, whatever it does with NaNs and large numbers.
+fn check_comparisons() {
+  id = (1 << 53) + 1
+  other_nan = F64.from_bits(u64.max_value())
+  key: List<Field> = [:float(F64.nan()), :float(0.0), :number(:int(id))]
+  same: List<Field> = [:float(other_nan), :float(-0.0), :number(:unsigned(u64(id)))]
+  rounded: List<Field> = [:float(F64.nan()), :float(0.0), :number(:float(F64(id)))]
+  if not fields.is_same_key(key, same) or fields.is_same_key(key, rounded) {
+    fail Wrong { what: "comparing keys" }
+  }
+}
+
 // This hash is a key's first 16 bytes, so each of their bits always flips one bit, and no other.
 fn check_counters() {
   report = quality.avalanche(17, 0.5, samples: 1001, key => {
@@ -118,5 +130,6 @@ fn main() {
   check_hashes()
   check_groups()
   check_numbers()
+  check_comparisons()
   check_counters()
 }
