@@ -137,6 +137,23 @@ test "the flagged bits agree with a count in whole numbers" (percent: Percent, s
 
 test "a limit has to be a bias" { expect BiasLimit.of(each(0.0 / 0.0, -0.1, 1.1)) is none }
 
+fn always_zero(_key: [u8]) -> Hash128 { Hash128 { high: 0, low: 0 } }
+
+test "with too few samples, the report says that no hash can fail the recommended limit" {
+  few = avalanche(16, chance_bias(16, 30), samples: 30, always_zero)
+  expect few.flagged == [] and few.output_bits.all(bit => bit.bias == 1.0)
+  expect "{few}" == "0 of 128 output bits have a bias above 1, a limit that no hash can fail"
+
+  enough = avalanche(16, chance_bias(16, 37), samples: 37, always_zero)
+  expect enough.flagged.size == 128 and not "{enough}".contains("no hash can fail")
+}
+
+test "so it does of a limit of 1 that the caller chose, and not of a lower one" {
+  expect "{avalanche(8, 1.0, samples: 10_000, bits: 64, good)}"
+    == "0 of 64 output bits have a bias above 1, a limit that no hash can fail"
+  expect "{avalanche(16, 0.99, samples: 30, good)}" == "0 of 128 output bits have a bias above 0.99"
+}
+
 test "the bias that chance explains" {
   expect chance_bias(16, 10_000).to_fixed(3) == "0.060"
   expect chance_bias(1, 1_000_000).to_fixed(2) == "0.53"
