@@ -74,6 +74,8 @@ pub type Avalanche {
 
 Avalanche is Shown {
   fn text(self) -> Text {
+    claim result.ends_with(", a limit that no hash can fail") == (@bias_limit == 1.0)
+
     var text = "{@flagged.size} of {@output_bits.size} output bits have a bias above {@bias_limit}"
     for number, bit in @output_bits {
       if not @flagged.has(number) { continue }
@@ -158,6 +160,9 @@ pub fn avalanche(
 ) -> Avalanche {
   claim result.bias_limit == bias_limit and result.samples == samples
   claim result.output_bits.size == bits and result.flips.size == key_size * 8
+
+  // No hash can fail a limit of 1.
+  claim if bias_limit == 1.0 { result.flagged.is_empty() }
 
   // Each count is the number of samples in which that flip happened.
   claim every input_bit, row in result.flips {

@@ -154,6 +154,27 @@ test "so it does of a limit of 1 that the caller chose, and not of a lower one" 
   expect "{avalanche(16, 0.99, samples: 30, good)}" == "0 of 128 output bits have a bias above 0.99"
 }
 
+type KeySize = Int where 1 <= it <= 4
+type Samples = Int where 1 <= it <= 60
+
+// No hash does worse than one that ignores its key, so a limit can be failed just if that one
+// fails.
+test "a report says that no hash can fail exactly when the worst one passes" (
+  key_size: KeySize,
+  samples: Samples,
+  bits: Width,
+  drawn: BiasLimit,
+) {
+  just_under_one = F64.from_bits(F64(1.0).bits() - 1)
+  for limit in [drawn, chance_bias(key_size, samples), just_under_one, 1.0] {
+    worst = avalanche(key_size, limit, samples, bits, always_zero)
+    for text in ["{worst}", "{avalanche(key_size, limit, samples, bits, good)}"] {
+      expect text.ends_with(", a limit that no hash can fail") == worst.flagged.is_empty()
+      expect text.count("no hash") == Int(worst.flagged.is_empty())
+    }
+  }
+}
+
 test "the bias that chance explains" {
   expect chance_bias(16, 10_000).to_fixed(3) == "0.060"
   expect chance_bias(1, 1_000_000).to_fixed(2) == "0.53"
