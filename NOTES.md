@@ -15,6 +15,7 @@
 8. The order in which I give a set's members or a map's entries, and how often I repeat them, never changes the hash, at any depth.
 9. A number's hash never depends on whether I made it from an int, an unsigned or a float.
 10. Two flat keys compare as the same exactly when they reach the mixer as the same bytes, whatever their hashes are. Asking is never refused.
+11. A report says that no hash can fail its limit exactly when that's true.
 
 ## Other rules
 - Plain fields of different types differ even when their values look alike: `:int(1)` isn't `:unsigned(1)`, and `:text("a")` isn't `:bytes("a")`.

@@ -41,7 +41,7 @@ fn main() {
 - `hash64` is the low half of `hash128`. A hasher gives either at any time, and can carry on afterward.
 - A field is `:text`, `:bytes`, `:int`, `:unsigned`, `:float`, `:number`, `:bool` or `:absent`.
 - The collision check takes any key that a Set can hold. For keys of fields, floats or groups, give it documents, as below.
-- A bias is 0 if an output bit flips in half of the trials, and 1 if it always or never does. A finite sample always shows some, so pick a limit of at least `quality.chance_bias(key_size, samples)`. A perfect hash goes above that in fewer than 1 run in 10,000. For the default 10,000 samples it's 0.06 with keys of 4 to 32 bytes, and 0.066 with keys of 1 KB. With fewer than 100 samples it may be 1, which flags nothing.
+- A bias is 0 if an output bit flips in half of the trials, and 1 if it always or never does. A finite sample always shows some, so pick a limit of at least `quality.chance_bias(key_size, samples)`. A perfect hash goes above that in fewer than 1 run in 10,000. For the default 10,000 samples it's 0.06 with keys of 4 to 32 bytes, and 0.066 with keys of 1 KB. With fewer than 100 samples it may be 1, which flags nothing. Whenever the limit is 1, the report's text ends ", a limit that no hash can fail". `flagged` is still empty then, so code that only reads that has to check `bias_limit` too.
 
 demo/main.stet is a longer tour, bench/main.stet times the hash at each size, and bench/load.stet times a data service's work. Build any of them as in `stet build demo/main.stet -o tmp/demo`.
 
@@ -221,6 +221,7 @@ Lists, sets and maps:
 
 The avalanche check:
 - An output bit is flagged exactly when its bias, for some input bit, is above your limit. That holds for any hash, at any width. `flagged` is in order, with no bit twice.
+- The report's text says that no hash can fail its limit exactly when the limit is 1. No hash is flagged at that limit, and at any lower one, a hash that always answers 0 has every bit flagged.
 - A bias is the difference between the trials in which a bit flipped and those in which it didn't, divided by all the trials. For each output bit, the report gives its worst bias and an input bit that causes it.
 - Each count in `flips` is the number of sample keys for which flipping just that input bit flipped that output bit.
 - It never panics unless your hash does, for keys of up to 4 GB.
@@ -249,7 +250,7 @@ Where those proofs stop:
 - That each check calls your hash in order, and the collision check once for each distinct key.
 - The collision check on several cores, against a plain single pass, at the sizes where it starts to divide its work (test/cores.stet).
 - `chance_bias`, against the exact odds for independent trials. Its allowance for keys of a few bytes, which the samples repeat, is an estimate.
-- `expected_pairs`, and the reports as text.
+- `expected_pairs`, and the rest of the reports' text.
 
 ## What's checked at run time
 - That a limit, a width or a count that you pass is in its type's range, and that `chance_bias` returns such a limit.

@@ -78,10 +78,15 @@ Avalanche is Shown {
 
     var text = "{@flagged.size} of {@output_bits.size} output bits have a bias above {@bias_limit}"
     for number, bit in @output_bits {
+      // So far it ends with a number, and not with those words.
+      invariant not text.ends_with("l")
+
       if not @flagged.has(number) { continue }
       text.add("\n  bit {number}: {bit.bias.to_fixed(4)}, for input bit {bit.worst_input_bit}")
     }
 
+    // No bias is above 1, so without these words the report would pass for a clean one.
+    if @bias_limit == 1.0 { text.add(", a limit that no hash can fail") }
     text
   }
 }
@@ -285,7 +290,8 @@ inline fn move_flip(edit flipped: [u8], key: [u8], at: Int, bit: Int, two_bytes:
 // sensible limit. More samples lower it, but one or two bytes have so few values that even a
 // perfect hash is uneven over all of them.
 //
-// Careful: with fewer than 100 samples it may be 1, and that limit flags nothing.
+// Careful: with fewer than 100 samples it may be 1, and that limit flags nothing. The report's text
+// then says so.
 pub fn chance_bias(key_size: Count, samples: Count = 10_000) -> BiasLimit {
   pairs_of_keys = F64(2.0).pow(8.0 * F64(key_size) - 1.0)
   deviation = (1.0 / F64(samples) + 1.0 / pairs_of_keys).sqrt()
