@@ -46,7 +46,7 @@ fn main() {
 demo/main.stet is a longer tour, bench/main.stet times the hash at each size, and bench/load.stet times a data service's work. Build any of them as in `stet build demo/main.stet -o tmp/demo`.
 
 ## Numbers
-The plain fields `:int(20)`, `:unsigned(20)` and `:float(20.0)` all differ. A `:number` counts by its value alone. **Use it for parsed requests,** where one client's 20 is another's 20.0, and wherever services hold one value in different types.
+The plain fields `:int(20)`, `:unsigned(20)` and `:float(20.0)` all differ. A `:number` counts by its value alone. **Use it for parsed requests,** where one client's 20 is another's 20.0, and wherever services hold one value in different types. With requests, **confirm each hit,** since a stranger can make two keys with one hash, and **limit the depth as you parse,** since a deep one is slow to build ([Requests from strangers](#requests-from-strangers)).
 
 ```stet
 import you/keyhash/fields
@@ -105,7 +105,7 @@ fn main() {
 ```
 
 - All three ways give a key the same hash, and a flat key has the one that `fields` gives it. They mix, too: `Value.of` converts a `Field`, `:document(d)` is a value, and `nested.Hasher.after` carries on from a `fields.Hasher`.
-- For a parsed request, write a function that gives each number as a `:number`, calls itself on each child, and passes the results to `Document.list`, `Document.set` or `Document.map`. Each of those copies what it's given, so building a document takes time in proportion to its size times its depth.
+- For a parsed request, write a function that gives each number as a `:number`, calls itself on each child, and passes the results to `Document.list`, `Document.set` or `Document.map`. Each of those copies what it's given, so building a document takes time in proportion to its size times its depth. So **limit the depth as you parse.** And **confirm each hit,** since a stranger can make two requests with one hash ([Requests from strangers](#requests-from-strangers)).
 - **Room.** `nested.room_for(key)` says how many bytes a key needs. That's twice the size of its largest set or map, counting repeats, plus 16 bytes for each member or entry in it at any depth. Whatever is in no set or map needs none. A set or a map that would need more than 2^48 bytes is refused, and so is a document that would take as much to build.
 - **Depth.** One `Value` may have up to 128 groups inside one another. Documents and lists that come item by item don't count toward that. A document may be of any depth, and 2^56 lists may be open.
 - **Refusals.** A call fails with a `nested.Refusal` if a value is too deep or has too little room, if you ask for a hash while a list is open, or if you end a list when none is. The hasher is left as it was.
@@ -170,6 +170,48 @@ fn main() {
   falling: List<Value> = [:int(2), :int(1)]
   Console.print("{Value.set(rising) == Value.set(falling)}")  // false
   Console.print("{Document.of(:set(rising)) == Document.of(:set(falling))}")  // true
+}
+```
+
+## Requests from strangers
+- **Confirm each hit.** Someone who knows the seed can write down two keys with one 128-bit hash, so a cache that trusts the hash serves one client another's answer. Keep each key beside its answer, and compare it with the one that's asked for: documents with `==`, and flat keys with `fields.is_same_key`.
+- **Limit the depth as you parse,** before you build any document. Each level copies all that's inside it, and `Document.list`, `set` and `map` set no limit of their own. A request of 100,000 maps, each inside the next, is under 1 MB but took 18 s to build. Use your parser's limit, or begin your own recursive function with a line such as `max_depth 128`.
+
+```stet
+import codec
+import you/keyhash { Hash128 }
+import you/keyhash/documents { Document }
+
+type Entry { request: Document, answer: Text }
+type Cache { entries: Map<Hash128, Entry> = Map() }
+
+fn Cache.put(edit self, request: Document, answer: Str) {
+  @entries[documents.hash128([request])] = Entry { request, answer }
+}
+
+// The hash only finds a candidate. It's a hit if the request is the same too.
+fn Cache.get(self, request: Document) -> Text? {
+  entry = try @entries.get(documents.hash128([request]))
+  if entry.request == request { entry.answer } else { none }
+}
+
+fn main() {
+  var cache = Cache {}
+
+  // This hit is confirmed, though the price was written another way.
+  price = Document.of(:text("price"))
+  cache.put(Document.map([(price, Document.of(:number(:int(20))))]), "3 results")
+  again = Document.map([(price, Document.of(:number(:float(20.0))))])
+  Console.print(cache.get(again) else "miss")  // 3 results
+
+  // These two requests have one hash, but the stranger doesn't get Ann's answer.
+  anns = Document.of(:bytes([u8(0); 23]))
+  chosen = codec.from_hex("010000000000000900000000000000005d71eb501685c8") else panic("it's hex")
+  forged = Document.of(:bytes(chosen))
+  cache.put(anns, "Ann's orders")
+  Console.print("{documents.hash128([anns]) == documents.hash128([forged])}")  // true
+  Console.print(cache.get(anns) else "miss")  // Ann's orders
+  Console.print(cache.get(forged) else "miss")  // miss
 }
 ```
 
@@ -251,6 +293,7 @@ Where those proofs stop:
 - The collision check on several cores, against a plain single pass, at the sizes where it starts to divide its work (test/cores.stet).
 - `chance_bias`, against the exact odds for independent trials. Its allowance for keys of a few bytes, which the samples repeat, is an estimate.
 - `expected_pairs`, and the rest of the reports' text.
+- That the examples on this page run, and print what their comments say (test/readme.py).
 
 ## What's checked at run time
 - That a limit, a width or a count that you pass is in its type's range, and that `chance_bias` returns such a limit.

@@ -5,6 +5,9 @@
 //
 // A document is put together from the inside out, which allocates. Its sets and maps are sorted
 // then, so hashing it needs no room and is never refused, however deep it is.
+//
+// Careful with strangers' requests. Confirm each hit with `==`, since two can be given one hash.
+// And limit their depth as you parse, since each level copies all that's inside it.
 
 pub module
 
