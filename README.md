@@ -42,6 +42,8 @@ fn main() {
 - A field is `:text`, `:bytes`, `:int`, `:unsigned`, `:float`, `:number`, `:bool` or `:absent`.
 - The collision check takes any key that a Set can hold. For keys of fields, floats or groups, give it documents, as below.
 - A bias is 0 if an output bit flips in half of the trials, and 1 if it always or never does. A finite sample always shows some, so pick a limit of at least `quality.chance_bias(key_size, samples)`. A perfect hash goes above that in fewer than 1 run in 10,000. For the default 10,000 samples it's 0.06 with keys of 4 to 32 bytes, and 0.066 with keys of 1 KB. With fewer than 100 samples it may be 1, which flags nothing. Whenever the limit is 1, the report's text ends ", a limit that no hash can fail". `flagged` is still empty then, so code that only reads that has to check `bias_limit` too.
+- The avalanche check judges each output bit alone, so **to judge another hash, run both checks.** Copy one good bit into all 128 and no bit is flagged, though that hash has only two values. The collision check catches it.
+- **Passing both checks doesn't show that a hash's bits are independent.** One whose high half copies its low half has only 64 bits' worth, and passes both, on 1,000 names at 128 bits.
 
 demo/main.stet is a longer tour, bench/main.stet times the hash at each size, and bench/load.stet times a data service's work. Build any of them as in `stet build demo/main.stet -o tmp/demo`.
 

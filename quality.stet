@@ -6,6 +6,9 @@
 //
 //     Console.print("{quality.collisions(names, bits: 16, name => keyhash.hash128(name))}")
 //
+// The avalanche check judges each output bit alone, so another hash needs both checks. Passing both
+// doesn't show that its bits are independent.
+//
 // Unlike hashing, the checks allocate.
 
 pub module

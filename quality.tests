@@ -328,3 +328,23 @@ test "a hash that keeps state sees each distinct key once, in order" (keys: List
   expect report == plain_collisions(keys, 4, _ => Hash128 { high: 0, low: plain_rng.next() })
   expect hashed == Set.of(keys).keys()
 }
+
+// README.md warns of these two hashes.
+fn one_bit_copied(key: [u8]) -> Hash128 {
+  word = if has_bit(good(key), 0) { u64.max_value() } else { 0 }
+  Hash128 { high: word, low: word }
+}
+
+fn low_half_copied(key: [u8]) -> Hash128 { Hash128 { ..good(key), high: good(key).low } }
+
+test "only the collision check catches a hash with two values" {
+  names = List.filled_by(1000, i => "user-{i}")
+  expect avalanche(16, chance_bias(16, 500), samples: 500, one_bit_copied).flagged == []
+  expect collisions(names, bits: 128, name => one_bit_copied(name)).colliding_pairs == 249_824
+}
+
+test "neither check catches a hash whose high half copies its low half" {
+  names = List.filled_by(1000, i => "user-{i}")
+  expect avalanche(16, chance_bias(16, 500), samples: 500, low_half_copied).flagged == []
+  expect collisions(names, bits: 128, name => low_half_copied(name)).colliding_pairs == 0
+}
