@@ -1,5 +1,7 @@
 # keyhash
-A fast 64-bit and 128-bit hash for table keys, fingerprints and checksums, as a Stet package. It hashes a slice, a stream of pieces, or a key of typed fields, lists, sets and maps, without allocating, and it can measure its own quality on your keys.
+A fast 64-bit and 128-bit hash for table keys, fingerprints and checksums, as a Stet package. It hashes a slice, a stream of pieces, or a key of typed fields, lists, sets and maps, and it can compare flat keys and measure its own quality on your keys.
+
+Hashing and comparing flat keys never allocate, **except in JavaScript,** where 200,000 hashes of 300 bytes caused 635 garbage collections. That exception holds wherever this page says that something doesn't allocate.
 
 It isn't cryptographic. Someone who knows the seed can make collisions, so don't use it for signatures, passwords or anything else that has an opponent.
 
@@ -154,7 +156,7 @@ An entry's bytes are its name's and then its value's. Members and entries are so
 ## Comparing keys
 **Plain `==` isn't sameness, for fields or for groups.** On a `Field`, a `Number` or a `Value`, it compares what was written. So it tells number(20) from number(20.0), a NaN from itself, and a set or a map from the same one in another order.
 
-- For flat keys, use `fields.is_same_key(a, b)`. It's true exactly when they reach the mixer as the same bytes, whatever their hashes are. It doesn't allocate, and is never refused.
+- For flat keys, use `fields.is_same_key(a, b)`. It's true exactly when they reach the mixer as the same bytes, whatever their hashes are. It's never refused, and doesn't allocate, except in JavaScript.
 - For keys with groups, make a document of each part with `Document.of`, and compare those with `==`. Building them allocates.
 
 ```stet
@@ -279,7 +281,7 @@ Where those proofs stop:
 - The collision check is proved for keys that are Text or lists of documents. For another type of key, write a claim that relies on the check, and `stet prove` proves it again for your keys and your hash, which can take a minute.
 - If your hash keeps state or uses ports, then `flips`, `colliding_pairs` and which pair is the example are only tested. Unless the keys are Text, so is the rest of the collision report.
 - Both checks allocate, and so does building a document, so they can run out of memory.
-- "Never allocates" doesn't cover JavaScript, where hashing does allocate.
+- "Never allocates" doesn't cover JavaScript, for hashing or for comparing keys.
 - In JavaScript, Wasm or a library, "never panics" assumes that the host has left enough stack for groups that are 128 deep.
 - The proofs assume that a parallel loop gives a plain loop's result, and that std and `random` keep their claims. They read a float's value from its IEEE 754 bits (numbers.stet).
 - They're about the source, and not the machine code for each processor.

@@ -3,7 +3,8 @@
 //     var room = [u8(0); 1024]
 //     id = nested.hash64([:text("article"), :set([:text("news"), :text("art")])], edit room)
 //
-// Hashing never allocates, so the caller lends the room in which sets and maps are sorted.
+// Except in JavaScript, hashing never allocates, so the caller lends the room in which sets and
+// maps are sorted.
 //
 // A field reaches the mixer just as in fields.stet, so a flat key has the same hash in both. A
 // group is a byte for its kind, then what it holds, and then a byte that ends it.
