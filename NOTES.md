@@ -1,8 +1,7 @@
 # Notes
 
 ## Open questions
-- **What is a number that no float holds exactly,** such as the int 2^53 + 1? The ticket makes a number "the float of that value", and there's none. Rounding would give different ids the same bytes, against rule 2, so such a number keeps its exact value, in bytes of its own. A caller who rounded these by hand gets new hashes for them on switching. All their other hashes stay.
-- **May `Field` and `Value` gain a case?** Every call works as written, but a caller's `match` on either that has no `else` needs an arm for `:number`. Without the case, those large numbers would have to share their bytes with plain ints or unsigneds.
+None.
 
 ## Rules that must always hold
 1. The same bytes and seed give the same hash, however I divide the input.
@@ -19,7 +18,7 @@
 
 ## Other rules
 - Plain fields of different types differ even when their values look alike: `:int(1)` isn't `:unsigned(1)`, and `:text("a")` isn't `:bytes("a")`.
-- A number counts by its exact value. It's the same field as the plain float of that value, if there is one, and never the same as a plain int or unsigned. It can go wherever a field can, and making one is never refused and doesn't allocate, except in JavaScript.
+- A number counts by its exact value, even a whole one that no float holds. It's the same field as the plain float of that value, if there is one, and never the same as a plain int or unsigned. It can go wherever a field can, and making one is never refused and doesn't allocate, except in JavaScript.
 - 0.0 and -0.0 are the same field, and so are all NaNs, at any depth, as floats or as numbers.
 - Groups of different kinds differ even when they're empty, and no group is the same as a field.
 - A key is hashed whole or refused, and never cut short. Repeats take room until they're sorted out, so they can get a key refused for too little room, though they never change its hash.
