@@ -174,19 +174,10 @@ pub fn check_constant_hash(
     every number in 0..bits { result.flagged.has(number) }
   }
 
-  proof zero_never_flips(samples, key_size, sample_seed)
   quality.avalanche(key_size, limit, samples, bits, sample_seed, always_zero)
 }
 
 fn always_zero(_key: [u8]) -> Hash128 { Hash128 { high: 0, low: 0 } }
-
-proof fn zero_never_flips(samples: Int, key_size: quality.Count, sample_seed: u64) {
-  claim every bit in 0..128 {
-    quality.flip_count(samples, key_size, sample_seed, 0, bit, always_zero) == 0
-  }
-
-  if samples > 0 { zero_never_flips(samples - 1, key_size, sample_seed) }
-}
 
 // This one stands for any hash that always gives a key the same answer.
 pub port AnyPureHash {

@@ -34,6 +34,7 @@ pub fn find_firsts<K: Key>(keys: [K], part_count: Int) -> List<Bool> {
   })
 
   is_first.parallel_chunks(batch_size, (start, edit flags) => {
+    // The flags before this batch are final, and the rest still only look within their own part.
     invariant every at in 0..keys.size {
       is_first[at]
         == if at < start {
