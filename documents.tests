@@ -43,6 +43,19 @@ test "a document may be 10,000 deep, and so may lists that come item by item" {
   expect hash128([document]) == key.hash128()
 }
 
+// Makes a document of one value that's inside `depth` lists.
+fn inside_lists(value: Value, depth: Int) -> Document fails Refusal {
+  if depth == 0 { return Document.of(value) }
+  items = [value]
+  inside_lists(:list(items), depth - 1)
+}
+
+test "but the value that one is made of may only be 128 deep" {
+  expect inside_lists(:int(1), 128).bytes.size == 265
+  expect inside_lists(:int(1), 129) fails :too_deep
+  expect "{Refusal.too_deep}" == "the key's groups are nested more than 128 deep"
+}
+
 test "hashing a document doesn't allocate" {
   key = [Document.set(List.filled_by(1000, i => text("user-{i}")))]
   expect sim.bytes_allocated(() => { _ = hash128(key) }) == 0

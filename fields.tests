@@ -172,6 +172,18 @@ test "keys differ if their fields' count, boundaries or types do" {
   expect not compare([:int(1), :int(2)], [:int(1), :int(2), :int(3)])
 }
 
+test "a long field is compared and hashed to its last byte" {
+  contents = List.filled(2000, u8(0x61))
+  key: List<Field> = [:bytes(contents), :bool(true)]
+  var other = copy contents
+  expect compare(key, [:bytes(other), :bool(true)])
+
+  other[1999] = 0x62
+  expect not compare(key, [:bytes(other), :bool(true)])
+  expect hash64(key, seed: u64.max_value()) == 0x9be7_0946_cbaa_8f6c
+  expect hash64([:bytes(other), :bool(true)], seed: u64.max_value()) == 0x104a_1915_d411_1ab2
+}
+
 test "two keys with one 128-bit hash aren't the same key" {
   zeros = [u8(0); 23]
   forged = codec.from_hex("010000000000000900000000000000005d71eb501685c8")

@@ -265,3 +265,35 @@ fn metric_id(job: Str, code: Int) -> u64 {
 test "a small key of fixed shape needs no allocation" {
   expect sim.bytes_allocated(() => { _ = metric_id("api", 200) }) == 0
 }
+
+test "a key's room is that of its largest set or map, with the repeats" {
+  var room = [u8(0); 172]
+  key: List<Value> = [
+    :map([(:set([:text("b"), :text("a"), :text("b")]), :list([:absent, :number(:int(-3))]))]),
+    :set([:int(1)]),
+  ]
+
+  expect room_for(key) == 172
+  expect "{hash128(key, edit room)}" == "0c1c003d01344fc35d604abad004ee6e"
+  expect hash128(key, edit room[..171]) fails :too_little_room(172)
+  expect "{Refusal.too_little_room(172)}" == "the key's sets and maps need 172 bytes of room"
+}
+
+test "a copy of a hasher has its own open lists" {
+  var key = Hasher(seed: 7)
+  key.add(:text("orders"))
+  key.begin_list()
+  key.add(:int(1))
+
+  var longer = copy key
+  longer.add(:int(2))
+  longer.end_list()
+  expect longer.hash64() == 0x0fb2_4a15_688b_5aaa
+
+  expect key.hash64() fails :unfinished_list
+  expect "{Refusal.unfinished_list}" == "a list was begun and not ended"
+  key.end_list()
+  expect key.hash64() == 0x674b_d708_df1d_610e
+  expect key.end_list() fails :no_list_to_end
+  expect "{Refusal.no_list_to_end}" == "a list was ended that wasn't begun"
+}

@@ -31,6 +31,15 @@ test "a bit that's even on average, but ignores one input bit, is flagged" {
     == "1 of 128 output bits have a bias above 0.4\n  bit 5: 1.0000, for input bit 22"
 }
 
+test "a report has a line for each flagged bit" {
+  report = avalanche(2, 0.5, samples: 7, bits: 2, key => Hash128 { high: 0, low: key[0] })
+  expect "{report}" == """
+    2 of 2 output bits have a bias above 0.5
+      bit 0: 1.0000, for input bit 0
+      bit 1: 1.0000, for input bit 0
+    """
+}
+
 test "bits beyond the width aren't judged" {
   report = avalanche(3, 0.4, samples: 200, bits: 64, key => Hash128 { ..good(key), high: 0 })
   expect report.output_bits.size == 64 and report.flagged == []
@@ -246,6 +255,17 @@ test "no keys have no collisions" {
   report = collisions(List<Text>(), key => good(key))
   expect "{report}" == "0 colliding pairs among 0 distinct keys at 64 bits, where chance gives 0.0"
   expect report.example is none
+}
+
+test "a report counts one key or one pair in the singular" {
+  same: List<Text> = ["a", "a", "a"]
+  expect "{collisions(same, bits: 3, key => always_zero(key))}"
+    == "0 colliding pairs among 1 distinct key at 3 bits, where chance gives 0.0"
+
+  two: List<Text> = ["a", "a", "b"]
+  report = collisions(two, bits: 3, key => always_zero(key))
+  expect "{report}" == "1 colliding pair among 2 distinct keys at 3 bits, where chance gives 0.1"
+  expect report.example == (0, 2)
 }
 
 fn one_bit(key: u8) -> Hash128 { with_bit(Hash128 { high: 0, low: 0 }, key % 128, true) }
