@@ -1,12 +1,11 @@
 // Tests run parallel loops in order, and proofs take it that the order doesn't matter. So this runs
 // the built collision check on all the cores, at the sizes where it starts to divide its work, and
-// compares each report with one plain pass.
+// compares each report with one plain pass, or with counts that are known.
 
 import keyhash { Hash128 }
 import random
 import keyhash/quality { Collisions }
-
-data WrongReport { key_count: Int, bits: Int, found: Text, expected: Text }
+import ./wrong { Wrong }
 
 // It keeps 20 bits, at both ends of both words, so that keys collide at any width.
 fn poor(key: Str) -> Hash128 {
@@ -46,12 +45,26 @@ fn check(keys: [Text]) {
     found = figures(quality.collisions(keys, quality.Width(bits), key => poor(key)))
     expected = plain_figures(keys, bits)
     if found != expected {
-      fail WrongReport { key_count: keys.size, bits, found: "{found}", expected: "{expected}" }
+      fail Wrong { what: "{keys.size} keys at {bits} bits: {found}, and not {expected}" }
+    }
+  }
+}
+
+// Each of 300,000 hashes is that of three distinct keys.
+fn check_known_collisions() {
+  keys = List.filled_by(1_000_000, i => i % 900_000)
+  for bits in [40, 128] {
+    report = quality.collisions(keys, bits, key => Hash128 { high: 1, low: u64(key % 300_000) })
+    if (report.colliding_pairs, report.repeated_keys) != (900_000, 100_000)
+        or report.example != (0, 300_000) {
+      fail Wrong { what: "three keys for each hash: {report}" }
     }
   }
 }
 
 fn main() {
+  check_known_collisions()
+
   var rng = random.new(1)
 
   // Hashes are counted in groups from 16,385 on, and repeats are sought in parts from 65,540 on.

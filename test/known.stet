@@ -6,8 +6,7 @@ import keyhash/fields { Field }
 import keyhash/nested { Value }
 import keyhash/numbers { Number }
 import keyhash/quality
-
-data Wrong { what: Text }
+import ./wrong { Wrong }
 
 // known.tests works this out with the plain version of the hash.
 const known_sum = Hash128 { high: 0xc68c_77eb_f563_3d66, low: 0x05b9_288c_a37e_c557 }

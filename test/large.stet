@@ -2,11 +2,10 @@
 // version in C. The stream is longer than 32 bits can count.
 
 import keyhash
-
-data WrongHash { size: Int, found: Text }
+import ./wrong { Wrong }
 
 fn check(size: Int, hash: keyhash.Hash128, digits: Str) {
-  if "{hash}" != digits { fail WrongHash { size, found: "{hash}" } }
+  if "{hash}" != digits { fail Wrong { what: "{size} bytes: {hash}" } }
 }
 
 fn main() {

@@ -4,8 +4,7 @@ import keyhash
 import random
 import keyhash/documents { Document }
 import keyhash/nested { Value }
-
-data Wrong { what: Text }
+import ./wrong { Wrong }
 
 fn check(what: Str, is_right: Bool) {
   if not is_right { fail Wrong { what } }

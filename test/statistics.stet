@@ -4,12 +4,7 @@
 import keyhash { Hash128 }
 import random
 import keyhash/quality
-
-type Uneven { what: Text }
-
-Uneven is Shown {
-  fn text(self) -> Text { @what }
-}
+import ./wrong { Wrong }
 
 fn check_spread(
   name: Str,
@@ -18,7 +13,7 @@ fn check_spread(
   hash: fn([u8]) -> Hash128,
 ) {
   report = quality.avalanche(key_size, quality.chance_bias(key_size, samples), samples, hash)
-  if not report.flagged.is_empty() { fail Uneven { what: "{name}: {report}" } }
+  if not report.flagged.is_empty() { fail Wrong { what: "{name}: {report}" } }
 }
 
 // At 64 bits there should be no collision. At 24, each half should have about as many as chance.
@@ -32,7 +27,7 @@ fn check_collisions<K: Key + Copy>(name: Str, keys: [K], hash: fn(K) -> Hash128)
 
       excess = F64(report.colliding_pairs) - report.expected_pairs
       if excess.abs() > max(5.0 * report.expected_pairs.sqrt(), 0.5) {
-        fail Uneven { what: "{name}, {half} half: {report}" }
+        fail Wrong { what: "{name}, {half} half: {report}" }
       }
     }
   }
@@ -56,18 +51,6 @@ fn with_two_bits(size: Size, first: Int, second: Int) -> List<u8> {
   key
 }
 
-// Tests run parallel loops in order, so this has several cores count a known number of collisions.
-fn check_known_collisions() {
-  keys = List.filled_by(1_000_000, i => i % 900_000)
-  for bits in [40, 128] {
-    report = quality.collisions(keys, bits, key => Hash128 { high: 1, low: u64(key % 300_000) })
-    if (report.colliding_pairs, report.repeated_keys) != (900_000, 100_000)
-        or report.example != (0, 300_000) {
-      fail Uneven { what: "three keys for each hash: {report}" }
-    }
-  }
-}
-
 // Random answers are as even as a hash can be. A long key gives them millions of counts in which to
 // be unlucky, and with this seed one of those is 6.2 standard deviations out.
 fn check_perfect_hash() {
@@ -76,7 +59,6 @@ fn check_perfect_hash() {
 }
 
 fn main() {
-  check_known_collisions()
   check_perfect_hash()
 
   // These sizes are at the edges of each path.
