@@ -1,7 +1,7 @@
-import codec
 import random
 import sim
 import ./documents { Document }
+import ./test/helpers { from_hex }
 import ./tests/plain
 
 test "each type of field is fed as the documented bytes" {
@@ -18,7 +18,7 @@ test "each type of field is fed as the documented bytes" {
   hex = "00 0000000000000000 01 0100000000000000 02 feffffffffffffff 03 0201000000000000 "
     + "04 000000000000f03f 05 0200000000000000 6869 06 0100000000000000 ff"
 
-  bytes = codec.from_hex(hex.replace(" ", "")) else panic("the digits are hex")
+  bytes = from_hex(hex)
   expect hash128(key, seed: 9) == keyhash.hash128(bytes, seed: 9)
   expect hash64(key, seed: 9) == keyhash.hash64(bytes, seed: 9)
 }
@@ -186,9 +186,7 @@ test "a long field is compared and hashed to its last byte" {
 
 test "two keys with one 128-bit hash aren't the same key" {
   zeros = [u8(0); 23]
-  forged = codec.from_hex("010000000000000900000000000000005d71eb501685c8")
-    else panic("the digits are hex")
-
+  forged = from_hex("010000000000000900000000000000005d71eb501685c8")
   expect "{hash128([:bytes(zeros)])}" == "3ca42b3cce795f6ac52fb7a5d2375111"
   expect "{hash128([:bytes(forged)])}" == "3ca42b3cce795f6ac52fb7a5d2375111"
   expect not compare([:bytes(zeros)], [:bytes(forged)])

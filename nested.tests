@@ -1,5 +1,5 @@
 import codec
-import sim
+import ./test/helpers { agree, differ, from_hex, hashes }
 
 test "a flat key keeps its hash" {
   var key = Hasher()
@@ -41,23 +41,8 @@ test "an end with no beginning is refused, and changes nothing" {
   expect key.hash64() == keyhash.hash64([7, 10])
 }
 
-// A key's hashes at both widths, with seeds 0 and 7, in the least room that it may have.
-fn hashes(key: [Value]) -> List<u64> {
-  var room = List.filled(room_for(key), u8(0xff)), found = List<u64>()
-  for seed in [u64(0), 7] {
-    wide = hash128(key, edit room, seed)
-    found += [hash64(key, edit room, seed), wide.low, wide.high]
-  }
-
-  found
-}
-
-fn agree(a: [Value], b: [Value]) -> Bool { hashes(a) == hashes(b) }
-
-fn differ(a: [Value], b: [Value]) -> Bool { not Set.of(hashes(a)).has_any(Set.of(hashes(b))) }
-
 fn expect_bytes(value: Value, hex: Str) {
-  bytes = codec.from_hex(hex.replace(" ", "")) else panic("the digits are hex")
+  bytes = from_hex(hex)
   var room = [u8(0); 256]
   expect hash128([value], edit room, seed: 9) == keyhash.hash128(bytes, seed: 9)
   expect hash64([value], edit room, seed: 9) == keyhash.hash64(bytes, seed: 9)
@@ -106,13 +91,13 @@ test "a metric's labels may come in any order, or twice" {
   for order in 0..24 {
     var left = copy labels
     shuffled = [left.remove(order / 6), left.remove(order / 2 % 3), left.remove(order % 2), left[0]]
-    expect agree([name, :map(labels)], [name, :map(shuffled)])
+    expect agree([[name, :map(labels)], [name, :map(shuffled)]])
   }
 
   swapped: List<(Value, Value)> = [(:text("job"), :text("prod")), (:text("env"), :text("api"))]
-  expect agree([name, :map(labels)], [name, :map(labels + [labels[1]])])
-  expect differ([name, :map(labels)], [name, :map(swapped + labels[2..])])
-  expect differ([name, :map(labels)], [name, :map(labels + [(:text("env"), :text("test"))])])
+  expect agree([[name, :map(labels)], [name, :map(labels + [labels[1]])]])
+  expect differ([[name, :map(labels)], [name, :map(swapped + labels[2..])]])
+  expect differ([[name, :map(labels)], [name, :map(labels + [(:text("env"), :text("test"))])]])
 }
 
 test "twelve keys that look alike all differ" {
@@ -131,9 +116,7 @@ test "twelve keys that look alike all differ" {
     [:set([:list([:int(1), :int(2)])])],
   ]
 
-  for at, key in keys {
-    for earlier in keys[..at] { expect differ(earlier, key) }
-  }
+  expect differ(keys)
 }
 
 test "so do the 625 keys of two small ints or short lists" {
@@ -157,18 +140,18 @@ test "so do the 625 keys of two small ints or short lists" {
 test "sameness goes all the way down" {
   one = Value.int(1)
   two = Value.int(2)
-  expect agree(
+  expect agree([
     [:set([:set([one, two]), :set([two, one, one]), :list([:float(0.0)]), :list([:float(-0.0)])])],
     [:set([:list([:float(0.0)]), :set([one, two])])],
-  )
-  expect differ([:set([:list([one, two]), :list([two, one])])], [:set([:list([one, two])])])
-  expect agree([:set([one, one])], [:set([one])])
-  expect differ([:set([one, one])], [:set([])])
-  expect differ([:set([one, one])], [:set([one, :unsigned(1)])])
+  ])
+  expect differ([[:set([:list([one, two]), :list([two, one])])], [:set([:list([one, two])])]])
+  expect agree([[:set([one, one])], [:set([one])]])
+  expect differ([[:set([one, one])], [:set([])]])
+  expect differ([[:set([one, one])], [:set([one, :unsigned(1)])]])
 
   nan = Value.float(0.0 / 0.0)
   other_nan = Value.float(F64.from_bits(0xfff8_0000_0000_0001))
-  expect agree([:map([(nan, other_nan), (other_nan, nan)])], [:map([(nan, nan)])])
+  expect agree([[:map([(nan, other_nan), (other_nan, nan)])], [:map([(nan, nan)])]])
 }
 
 test "a long list hashes item by item as it does whole" {
@@ -188,12 +171,12 @@ test "a long list hashes item by item as it does whole" {
 
 test "in a set, numbers of one value are repeats" {
   ones: List<Value> = [:number(:int(1)), :number(:unsigned(1)), :number(:float(1.0))]
-  expect agree(
+  expect agree([
     [:set(ones + [Value.number(:int(2))])],
     [:set([:number(:float(2.0)), :number(:int(1))])],
-  )
-  expect agree([:set([:number(:int(1)), :float(1.0)])], [:set([:float(1.0)])])
-  expect differ([:set([:int(1), :unsigned(1), :float(1.0)])], [:set([:number(:int(1))])])
+  ])
+  expect agree([[:set([:number(:int(1)), :float(1.0)])], [:set([:float(1.0)])]])
+  expect differ([[:set([:int(1), :unsigned(1), :float(1.0)])], [:set([:number(:int(1))])]])
 }
 
 test "a long list of numbers hashes item by item as the whole list of floats does" {
@@ -255,15 +238,6 @@ test "too little room is refused before anything is fed" {
 
 test "only sets and maps need room" {
   expect room_for([:text("a"), :list([:list([:int(1)])])]) == 0
-}
-
-fn metric_id(job: Str, code: Int) -> u64 {
-  var room = [u8(0); 256]
-  hash64([:map([(:text("job"), :text(job)), (:text("codes"), :set([:int(code)]))])], edit room)
-}
-
-test "a small key of fixed shape needs no allocation" {
-  expect sim.bytes_allocated(() => { _ = metric_id("api", 200) }) == 0
 }
 
 test "a key's room is that of its largest set or map, with the repeats" {

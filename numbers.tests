@@ -1,50 +1,42 @@
-import codec
 import sim
-import ./fields { Field }
+import ./fields
 import ./keyhash
-
-// A field's hashes at both widths, with seeds 0 and 7.
-fn hashes(field: Field) -> List<u64> {
-  [u64(0), 7].flat_map(seed => {
-    wide = fields.hash128([field], seed)
-    [fields.hash64([field], seed), wide.low, wide.high]
-  })
-}
-
-fn all_agree(all: [Field]) -> Bool { all.all(field => hashes(field) == hashes(all[0])) }
-
-// Each seed gives a field two words.
-fn all_differ(all: [Field]) -> Bool { Set.of(all.flat_map(hashes)).size == 4 * all.size }
+import ./nested { Value }
+import ./test/helpers { agree, differ, from_hex }
 
 fn is_fed_as(number: Number, hex: Str) -> Bool {
-  bytes = codec.from_hex(hex.replace(" ", "")) else panic("the digits are hex")
-  fields.hash128([:number(number)]) == keyhash.hash128(bytes)
+  fields.hash128([:number(number)]) == keyhash.hash128(from_hex(hex))
 }
 
 test "the number 20 is the float 20.0, however it was made" {
-  expect all_agree([:number(:int(20)), :number(:unsigned(20)), :number(:float(20.0)), :float(20.0)])
+  expect agree([
+    [:number(:int(20))],
+    [:number(:unsigned(20))],
+    [:number(:float(20.0))],
+    [:float(20.0)],
+  ])
   expect fields.hash64([:number(:int(20))]) == 0xbb02_bed5_a5d3_bafc
   expect fields.hash64([:int(20)]) == 0xaeb7_133a_ee34_b4af
   expect fields.hash64([:unsigned(20)]) == 0x3ddc_058a_06d8_cd6f
 }
 
 test "a number's sign counts, unless it's zero or NaN" {
-  expect all_agree([:number(:int(-3)), :number(:float(-3.0))])
-  expect all_differ([:number(:int(-3)), :number(:int(3))])
+  expect agree([[:number(:int(-3))], [:number(:float(-3.0))]])
+  expect differ([[:number(:int(-3))], [:number(:int(3))]])
   zeros: List<Number> = [:int(0), :unsigned(0), :float(0.0), :float(-0.0)]
-  expect all_agree(zeros.map(zero => Field.number(zero)))
+  expect agree(zeros.map(zero => [Value.number(zero)]))
 
   other_nan = F64.from_bits(0xfff8_0000_0000_0001)
-  expect all_agree([:number(:float(F64.nan())), :number(:float(other_nan)), :float(F64.nan())])
+  expect agree([[:number(:float(F64.nan()))], [:number(:float(other_nan))], [:float(F64.nan())]])
 }
 
 test "different floats make different numbers" {
   floats = [0.0, 1.0, -1.0, 20.0, 20.5, F64.infinity(), -F64.infinity(), F64.nan()]
-  expect all_differ(floats.map(value => Field.number(:float(value))))
+  expect differ(floats.map(value => [Value.number(:float(value))]))
 }
 
 test "any float makes the same field as a number" (bits: u64) {
-  expect all_agree([:number(:float(F64.from_bits(bits))), :float(F64.from_bits(bits))])
+  expect agree([[:number(:float(F64.from_bits(bits)))], [:float(F64.from_bits(bits))]])
 }
 
 test "a number is fed as the documented bytes" {
@@ -61,26 +53,26 @@ test "a number is fed as the documented bytes" {
 
 test "large ids that would round to one float stay apart" {
   first = each(1 << 53, 1 << 62, Int.max_value() - 2999, Int.min_value())
-  expect all_differ(List.filled_by(3000, i => Field.number(:int(first + i))))
+  expect differ(List.filled_by(3000, i => [Value.number(:int(first + i))]))
 }
 
 test "a number that no float holds isn't any other field" {
   id = (1 << 53) + 1
-  expect all_agree([:number(:int(id)), :number(:unsigned(u64(id)))])
-  expect all_differ([
-    :number(:int(id)),
-    :number(:int(-id)),
-    :number(:unsigned(u64.wrap(-id))),
-    :number(:float(F64(id))),
-    :int(id),
-    :int(-id),
-    :unsigned(u64(id)),
-    :float(F64.from_bits(u64(id))),
+  expect agree([[:number(:int(id))], [:number(:unsigned(u64(id)))]])
+  expect differ([
+    [:number(:int(id))],
+    [:number(:int(-id))],
+    [:number(:unsigned(u64.wrap(-id)))],
+    [:number(:float(F64(id)))],
+    [:int(id)],
+    [:int(-id)],
+    [:unsigned(u64(id))],
+    [:float(F64.from_bits(u64(id)))],
   ])
 
   // These two round up, to floats that their own types can't hold.
-  expect all_differ([:number(:int(Int.max_value())), :number(:float(F64(Int.max_value())))])
-  expect all_differ([:number(:unsigned(u64.max_value())), :number(:float(F64(u64.max_value())))])
+  expect differ([[:number(:int(Int.max_value()))], [:number(:float(F64(Int.max_value())))]])
+  expect differ([[:number(:unsigned(u64.max_value()))], [:number(:float(F64(u64.max_value())))]])
 }
 
 // The language's own conversions say whether a float holds a value, and which.

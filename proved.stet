@@ -114,7 +114,7 @@ pub fn add_item_by_item(edit key: nested.Hasher, items: [Value], edit room: [u8]
 pub fn metric_id(job: Str, code: Int) -> u64 fails Refusal {
   claim never allocates
 
-  var room = [u8(0); 1024]
+  var room = [u8(0); 256]
   nested.hash64(
     [:map([(:text("job"), :text(job)), (:text("codes"), :set([:int(code)]))])],
     edit room,

@@ -4,6 +4,7 @@ import keyhash
 import random
 import keyhash/documents { Document }
 import keyhash/nested { Value }
+import ./helpers
 import ./wrong { Wrong }
 
 fn check(what: Str, is_right: Bool) {
@@ -19,16 +20,12 @@ fn timed<T>(what: Str, work: fn() -> T fails nested.Refusal) -> T {
   answer
 }
 
-// A set's hashes at both widths, with seeds 0 and 7.
-fn hashes(what: Str, members: [Value]) -> List<u64> {
+// Times a set with each seed, and returns its hashes.
+fn time_set(what: Str, members: [Value]) -> List<u64> {
   key = [Value.set(members)]
-  var room = List.filled(nested.room_for(key), u8(0)), found = List<u64>()
-  for seed in [u64(0), 7] {
-    wide = timed(what, () => nested.hash128(key, edit room, seed))
-    found += [nested.hash64(key, edit room, seed), wide.low, wide.high]
-  }
-
-  found
+  var room = List.filled(nested.room_for(key), u8(0))
+  for seed in helpers.seeds { _ = timed(what, () => nested.hash128(key, edit room, seed)) }
+  helpers.hashes(key)
 }
 
 fn as_values(texts: [Text]) -> List<Value> {
@@ -42,10 +39,10 @@ fn check_texts() {
   var twice = names + names, rng = random.new(1)
   rng.shuffle(edit twice)
 
-  rising = hashes("rising order", as_values(names))
-  check("falling order", hashes("falling order", as_values(names.reversed())) == rising)
-  check("shuffled twice over", hashes("shuffled twice over", as_values(twice)) == rising)
-  fewer = hashes("one text fewer", as_values(names.filter(name => name != "user-50000")))
+  rising = time_set("rising order", as_values(names))
+  check("falling order", time_set("falling order", as_values(names.reversed())) == rising)
+  check("shuffled twice over", time_set("shuffled twice over", as_values(twice)) == rising)
+  fewer = time_set("one text fewer", as_values(names.filter(name => name != "user-50000")))
   check("one text fewer", not fewer.any(word => rising.has(word)))
 
   built = timed("a document of texts", () => {
@@ -74,7 +71,7 @@ fn check_maps() {
     documents.hash64([Document.set(maps.reversed().map(map => Document.of(map)))])
   })
 
-  check("10,000 maps", hashes("10,000 maps", maps)[0] == built)
+  check("10,000 maps", time_set("10,000 maps", maps)[0] == built)
 }
 
 // Values can share what they borrow, so this set of 2^48 bytes takes only 16 MB.
