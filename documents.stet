@@ -15,6 +15,7 @@ must not panic
 
 import ./frames { in_order, joined }
 import ./keyhash { Hash128 }
+import ./layout { end_tag, list_tag, map_tag, set_tag }
 import ./nested { Refusal, Value }
 
 // A field or a group that owns what it holds. Two are equal exactly when they're the same as keys,
@@ -52,14 +53,16 @@ pub fn Document.of(value: Value) -> Document fails Refusal {
 }
 
 pub fn Document.list(items: [Document]) -> Document fails Refusal {
-  claim if succeeds { result.bytes == [7] + joined(each_encoded(items)) + [10] }
+  claim if succeeds {
+    result.bytes == [list_tag] + joined(each_encoded(items)) + [end_tag]
+  }
 
   Document.of(:list(as_values(items)))
 }
 
 pub fn Document.set(members: [Document]) -> Document fails Refusal {
   claim if succeeds {
-    result.bytes == [8] + joined(in_order(each_encoded(members))) + [10]
+    result.bytes == [set_tag] + joined(in_order(each_encoded(members))) + [end_tag]
   }
 
   Document.of(:set(as_values(members)))
@@ -67,7 +70,9 @@ pub fn Document.set(members: [Document]) -> Document fails Refusal {
 
 pub fn Document.map(entries: [(Document, Document)]) -> Document fails Refusal {
   spec pairs = entries.map(entry => entry.0.bytes + entry.1.bytes)
-  claim if succeeds { result.bytes == [9] + joined(in_order(pairs)) + [10] }
+  claim if succeeds {
+    result.bytes == [map_tag] + joined(in_order(pairs)) + [end_tag]
+  }
 
   var borrowed = List<(Value, Value)>()
   for at, (name, value) in entries {

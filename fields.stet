@@ -7,14 +7,15 @@
 //     key.add(:int(42))
 //     id = key.hash64()
 //
-// Each field reaches the mixer as a byte for its type, a little-endian word for its value or its
-// size, and then any contents. So ("ab", "c") isn't ("a", "bc"), and 1 isn't true.
+// Each field reaches the mixer with its type and its size (layout.stet). So ("ab", "c") isn't
+// ("a", "bc"), and 1 isn't true.
 
 pub module
 
 must not panic
 
 import ./keyhash { Hash128 }
+import ./layout { header_size }
 import ./numbers { Number }
 
 // `absent` is for an optional that has no value. As floats, 0.0 and -0.0 are the same field, and so
@@ -47,7 +48,7 @@ spec fn Field.as_number(self) -> Number? {
 }
 
 // The bytes that a field is fed to the mixer as.
-pub spec fn Field.encoded(self) -> [u8] { [@tag()] + @word().le_bytes()[..] + @contents() }
+pub spec fn Field.encoded(self) -> [u8] { layout.field_bytes(@tag(), @word(), @contents()) }
 
 // The bytes that a list of fields is fed to the mixer as.
 pub spec fn encoded(fields: [Field]) -> [u8] {
@@ -197,20 +198,18 @@ pub inline fn Hasher.hash128(self) -> Hash128 {
   @stream.hash128()
 }
 
-// These numbers are part of the hash's definition.
-//
 // Here and in `word`, `absent` is left to the `else`. With all eight cases named, the compiler
 // makes one jump table of these and `Hasher.add`, and the rows in bench/load.stet take 13% longer.
 internal inline fn Field.tag(self) -> u8 {
   match self {
-    :bool(_) => 1
-    :int(_) => 2
-    :unsigned(_) => 3
-    :float(_) => 4
-    :text(_) => 5
-    :bytes(_) => 6
+    :bool(_) => layout.bool_tag
+    :int(_) => layout.int_tag
+    :unsigned(_) => layout.unsigned_tag
+    :float(_) => layout.float_tag
+    :text(_) => layout.text_tag
+    :bytes(_) => layout.bytes_tag
     :number(number) => number.header().0
-    else => 0  // absent
+    else => layout.absent_tag
   }
 }
 
@@ -250,9 +249,10 @@ internal proof fn first_field_is_fixed(a: Field, after_a: [u8], b: Field, after_
   spec left = a.encoded() + after_a
   spec right = b.encoded() + after_b
 
-  // The same nine bytes give the same type and the same word, and so contents of the same size.
+  // The same header gives the same type and the same word, and so contents of the same size.
   prove left[0] == a.tag() and right[0] == b.tag()
-  prove left[1..9] == a.word().le_bytes()[..] and right[1..9] == b.word().le_bytes()[..]
+  prove left[1..header_size] == a.word().le_bytes()[..]
+    and right[1..header_size] == b.word().le_bytes()[..]
   bytes_fix_word(a.word(), b.word())
   if a.as_number() is some(x) and b.as_number() is some(y) { numbers.header_shows_value(x, y) }
 }

@@ -15,8 +15,9 @@ must not panic
 
 import ./copying { short_room }
 import ./lanes { Lanes, block_size, body_size }
+import ./layout { field_bytes, header_size }
 import ./mixer { Mixer }
-import ./stream { Stream, header_size }
+import ./stream { Stream }
 
 // `low` is the 64-bit hash of the same bytes and seed.
 pub data Hash128 { high: u64, low: u64 }
@@ -87,14 +88,13 @@ pub inline fn Hasher.add(edit self, piece: [u8]) {
   @fed = proof_only(@fed + piece)
 }
 
-// Adds a byte, a little-endian word and some contents, which is how a field is fed.
+// Adds a field. Writing it straight into the block is quicker than adding its parts as pieces.
 internal inline fn Hasher.add_field(edit self, tag: u8, word: u64, contents: [u8]) {
-  claim @fed == old @fed + ([tag] + word.le_bytes()[..] + contents) and @seed == old @seed
+  claim @fed == old @fed + field_bytes(tag, word, contents) and @seed == old @seed
 
   at = @short_size
   if contents.size <= block_size - header_size - at {
-    @short[at] = tag
-    @short.store_le64(at + 1, word)
+    layout.write_header(edit @short, at, tag, word)
     copying.copy_short(edit @short[at + header_size..], contents)
     @short_size = at + header_size + contents.size
   } else {
@@ -104,7 +104,7 @@ internal inline fn Hasher.add_field(edit self, tag: u8, word: u64, contents: [u8
     @short_size = block_size
   }
 
-  @fed = proof_only(@fed + ([tag] + word.le_bytes()[..] + contents))
+  @fed = proof_only(@fed + field_bytes(tag, word, contents))
 }
 
 // This isn't a method, so that a caller can keep the hasher's other fields in registers.

@@ -6,8 +6,8 @@
 // Except in JavaScript, hashing never allocates, so the caller lends the room in which sets and
 // maps are sorted.
 //
-// A field reaches the mixer just as in fields.stet, so a flat key has the same hash in both. A
-// group is a byte for its kind, then what it holds, and then a byte that ends it.
+// A field reaches the mixer just as in fields.stet, so a flat key has the same hash in both.
+// layout.stet says how a group does.
 
 pub module
 
@@ -19,14 +19,8 @@ import ./documents { Document }
 import ./fields { Field }
 import ./frames { in_order, joined }
 import ./keyhash { Hash128 }
+import ./layout { end_tag, list_tag, map_tag, set_tag }
 import ./numbers { Number }
-import ./stream
-
-// These numbers are part of the hash's definition. Those around them are for fields.
-const list_tag: u8 = 7
-const set_tag: u8 = 8
-const map_tag: u8 = 9
-const end_tag: u8 = 10
 
 // How many groups a value may have inside one another. Each takes some of the stack.
 pub const depth_limit = 128

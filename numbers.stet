@@ -11,6 +11,8 @@ must not panic
 
 part proofs/numbers
 
+import ./layout { float_tag, negative_tag, positive_tag }
+
 // `==` compares these as they were written. To compare them as keys, use `fields.is_same_key`.
 pub type Number = int(Int) | unsigned(u64) | float(F64)
 
@@ -56,11 +58,6 @@ internal proof fn header_shows_value(a: Number, b: Number) {
   if b is :float(x) and a is not :float(_) { float_is_found(a, x) }
   if a is not :float(_) and b is not :float(_) { wholes_stay_apart(a, b) }
 }
-
-// These numbers are part of the hash's definition. fields.stet and nested.stet have the other tags.
-const float_tag: u8 = 4
-const positive_tag: u8 = 11
-const negative_tag: u8 = 12
 
 // The tag and the word that a number is fed as.
 internal inline fn Number.header(self) -> (u8, u64) {

@@ -5,12 +5,10 @@
 
 import ./copying
 import ./lanes { Lanes, block_size, body_size }
+import ./layout { field_bytes, header_size }
 import ./mixer { Mixer }
 
 const batch_size = 4 * block_size
-
-// A field starts with a byte and a word.
-pub const header_size = 9
 
 pub type Stream {
   pub readonly seed: u64,
@@ -57,10 +55,9 @@ pub inline fn Stream.add(edit self, piece: [u8]) {
 }
 
 pub fn Stream.add_field(edit self, tag: u8, word: u64, contents: [u8]) {
-  claim @fed == old @fed + ([tag] + word.le_bytes()[..] + contents) and @seed == old @seed
+  claim @fed == old @fed + field_bytes(tag, word, contents) and @seed == old @seed
 
-  @buffer[@buffered] = tag
-  @buffer.store_le64(@buffered + 1, word)
+  layout.write_header(edit @buffer, @buffered, tag, word)
   @keep(@buffered + header_size)
   if contents.size > 0 { @add(contents) }
 }

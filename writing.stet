@@ -44,7 +44,7 @@ fn measure(value: Value, levels: Levels) -> HalfRoom fails Refusal {
   claim succeeds == (value.is_within(levels) and value.unsorted_size() <= 1 << 47)
   claim if succeeds { result == value.unsorted_size() }
 
-  if value.field() is some(field) { return half_room(stream.header_size + field.contents().size) }
+  if value.field() is some(field) { return half_room(layout.header_size + field.contents().size) }
   if value is :document(document) { return half_room(document.bytes.size) }
   inner = one_deeper(levels)
   var size: HalfRoom = 2
@@ -116,13 +116,12 @@ fn write(value: Value, levels: Levels, edit room: [u8]) -> Size {
 }
 
 fn write_field(field: Field, edit room: [u8]) -> Size {
-  require stream.header_size + field.contents().size <= room.size
+  require layout.header_size + field.contents().size <= room.size
   claim result <= room.size and room[..result] == field.encoded()
 
-  size = stream.header_size + field.contents().size
-  room[0] = field.tag()
-  room.store_le64(1, field.word())
-  room[stream.header_size..size].copy_from(field.contents())
+  size = layout.header_size + field.contents().size
+  layout.write_header(edit room, 0, field.tag(), field.word())
+  room[layout.header_size..size].copy_from(field.contents())
   size
 }
 
