@@ -1,12 +1,14 @@
 // Sorts byte strings and drops their repeats, in room that the caller lends. It's how a set's
 // members and a map's entries are put in order without allocating.
 //
-// The strings lie one after another, each in a frame: a word for its size, and then its bytes. They
-// differ in size, so they can't be swapped in place as std's sorts would, and are merged instead.
+// The strings lie one after another, each in a frame: a prefix that gives its size, and then its
+// bytes. They differ in size, so they can't be swapped in place as std's sorts would, and are
+// merged instead.
 
 part proofs/frames
 
-pub const header_size = 8
+// A prefix is one word. It's only there for the sorting, and never reaches the mixer.
+pub const prefix_size = 8
 
 // How many times a run of frames may still be halved. No slice has more than 2^48 items.
 type Halvings = Int where 0 <= it <= 48
@@ -33,10 +35,10 @@ pub spec fn in_order(strings: [[u8]]) -> [[u8]] {
 }
 
 spec fn frame_size(bytes: [u8]) -> Int {
-  if bytes.size < header_size {
-    header_size
+  if bytes.size < prefix_size {
+    prefix_size
   } else {
-    header_size + bytes[..header_size].load_le64(0)
+    prefix_size + bytes[..prefix_size].load_le64(0)
   }
 }
 
@@ -51,28 +53,28 @@ pub spec fn is_framed(bytes: [u8]) -> Bool {
 
 pub spec fn strings_in(frames: [u8]) -> [[u8]] {
   size = frame_size(frames)
-  if size > frames.size { [] } else { [frames[header_size..size]] + strings_in(frames[size..]) }
+  if size > frames.size { [] } else { [frames[prefix_size..size]] + strings_in(frames[size..]) }
 }
 
-// Makes a frame of the `size` bytes that have been put after its header, and returns its size.
+// Makes a frame of the `size` bytes that have been put after its prefix, and returns its size.
 pub fn close(edit frame: [u8], size: Size) -> Size {
-  require header_size + size <= frame.size
-  claim result == header_size + size and is_framed(frame[..result])
-  claim strings_in(frame[..result]) == [(old frame)[header_size..result]]
+  require prefix_size + size <= frame.size
+  claim result == prefix_size + size and is_framed(frame[..result])
+  claim strings_in(frame[..result]) == [(old frame)[prefix_size..result]]
 
   frame.store_le64(0, u64(size))
-  header_size + size
+  prefix_size + size
 }
 
 // The first `size` bytes of `room` are `count` frames. This replaces them with their strings, in
-// rising order with no repeats or headers, and returns how many bytes those take.
+// rising order with no repeats or prefixes, and returns how many bytes those take.
 pub fn sort(edit room: [u8], size: Size, count: Size) -> Size {
   require 2 * size <= room.size, count <= 1 << 48
   proved require is_framed(room[..size]) and strings_in(room[..size]).size == count
   claim result <= size and room[..result] == joined(in_order(strings_in((old room)[..size])))
 
   kept = merge_sort(edit room[..size], count, halvings: 48, edit room[size..])
-  drop_headers(edit room[..kept])
+  drop_prefixes(edit room[..kept])
 }
 
 // Returns the size of the frames that are kept, which end up at the start.
@@ -130,17 +132,17 @@ inline fn goes_before(run: [u8], other: [u8]) -> Bool {
   proved require is_framed(run) and is_framed(other)
 
   if run.size == 0 or other.size == 0 { return run.size > 0 }
-  first_frame(run)[header_size..].less(first_frame(other)[header_size..])
+  first_frame(run)[prefix_size..].less(first_frame(other)[prefix_size..])
 }
 
 inline fn first_frame(frames: [u8]) -> [u8] {
   proved require frames.size > 0 and is_framed(frames)
-  claim header_size <= result.size <= frames.size and result == frames[..result.size]
+  claim prefix_size <= result.size <= frames.size and result == frames[..result.size]
   claim is_framed(result) and is_framed(frames[result.size..])
-  claim strings_in(result) == [result[header_size..]]
+  claim strings_in(result) == [result[prefix_size..]]
   claim strings_in(frames) == strings_in(result) + strings_in(frames[result.size..])
 
-  frames[..header_size + Int(frames.load_le64(0))]
+  frames[..prefix_size + Int(frames.load_le64(0))]
 }
 
 fn size_of_first(frames: [u8], count: Size) -> Size {
@@ -161,7 +163,7 @@ fn size_of_first(frames: [u8], count: Size) -> Size {
 }
 
 // Moves the strings together, and returns their size.
-fn drop_headers(edit frames: [u8]) -> Size {
+fn drop_prefixes(edit frames: [u8]) -> Size {
   proved require is_framed(frames)
   claim result <= frames.size and frames[..result] == joined(strings_in(old frames))
 
@@ -170,9 +172,9 @@ fn drop_headers(edit frames: [u8]) -> Size {
     invariant kept <= at <= frames.size and is_framed(frames[at..])
     invariant frames[..kept] + joined(strings_in(frames[at..])) == joined(strings_in(old frames))
 
-    size = first_frame(frames[at..]).size - header_size
-    frames.copy_items(from: at + header_size, to: kept, size)
-    at += header_size + size
+    size = first_frame(frames[at..]).size - prefix_size
+    frames.copy_items(from: at + prefix_size, to: kept, size)
+    at += prefix_size + size
     kept += size
   }
 

@@ -1,9 +1,9 @@
 // Sorts some strings in the least room that's allowed, and compares that with std's sort.
 fn expect_plain_order(strings: [List<u8>]) {
-  var room = List.filled(2 * strings.sum(string => header_size + string.size), u8(0xff))
+  var room = List.filled(2 * strings.sum(string => prefix_size + string.size), u8(0xff))
   var size: Size = 0
   for string in strings {
-    room[size + header_size..][..string.size].copy_from(string)
+    room[size + prefix_size..][..string.size].copy_from(string)
     size += close(edit room[size..], string.size)
   }
 

@@ -19,7 +19,7 @@ import ./documents { Document }
 import ./fields { Field }
 import ./frames { in_order, joined }
 import ./keyhash { Hash128 }
-import ./layout { end_tag, list_tag, map_tag, set_tag }
+import ./layout { end_tag, header_size, list_tag, map_tag, set_tag }
 import ./numbers { Number }
 
 // How many groups a value may have inside one another. Each takes some of the stack.
@@ -105,14 +105,19 @@ pub spec fn Value.is_within(self, levels: Int) -> Bool {
   }
 }
 
-// A value's size with all its repeats, and 8 more bytes for each member or entry.
+// What a member or an entry takes beyond its own bytes while it's sorted. It's the specs' own copy
+// of `frames.prefix_size`, so that a change there can't quietly change the room that callers need.
+const member_overhead = 8
+
+// A value's size with all its repeats, and that overhead. The 2 is for a group's two tags.
 pub spec fn Value.unsorted_size(self) -> Int {
   claim result >= 0
 
   match self {
     :list(items) => 2 + items.sum(item => item.unsorted_size())
-    :set(members) => 2 + members.sum(member => 8 + member.unsorted_size())
-    :map(entries) => 2 + entries.sum(entry => 8 + entry.0.unsorted_size() + entry.1.unsorted_size())
+    :set(members) => 2 + members.sum(member => member_overhead + member.unsorted_size())
+    :map(entries) =>
+      2 + entries.sum(entry => member_overhead + entry.0.unsorted_size() + entry.1.unsorted_size())
     :document(document) => document.bytes.size
     else => (@field() else never).encoded().size
   }

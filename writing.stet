@@ -44,10 +44,10 @@ fn measure(value: Value, levels: Levels) -> HalfRoom fails Refusal {
   claim succeeds == (value.is_within(levels) and value.unsorted_size() <= 1 << 47)
   claim if succeeds { result == value.unsorted_size() }
 
-  if value.field() is some(field) { return half_room(layout.header_size + field.contents().size) }
+  if value.field() is some(field) { return half_room(header_size + field.contents().size) }
   if value is :document(document) { return half_room(document.bytes.size) }
   inner = one_deeper(levels)
-  var size: HalfRoom = 2
+  var size: HalfRoom = 2  // A group begins and ends with a tag.
   match value {
     :list(items) => for at, item in items {
       invariant size == 2 + items_size(items[..at])
@@ -59,12 +59,12 @@ fn measure(value: Value, levels: Levels) -> HalfRoom fails Refusal {
       invariant size == 2 + members_size(members[..at])
       invariant every done in members[..at] { done.is_within(inner) }
 
-      size = half_room(size + frames.header_size + measure(member, inner))
+      size = half_room(size + frames.prefix_size + measure(member, inner))
     }
     :map(entries) => for at, (name, held) in entries {
       invariant size == 2 + entries_size(entries[..at])
 
-      size = half_room(size + frames.header_size + measure(name, inner) + measure(held, inner))
+      size = half_room(size + frames.prefix_size + measure(name, inner) + measure(held, inner))
     }
     else => never
   }
@@ -116,12 +116,12 @@ fn write(value: Value, levels: Levels, edit room: [u8]) -> Size {
 }
 
 fn write_field(field: Field, edit room: [u8]) -> Size {
-  require layout.header_size + field.contents().size <= room.size
+  require header_size + field.contents().size <= room.size
   claim result <= room.size and room[..result] == field.encoded()
 
-  size = layout.header_size + field.contents().size
+  size = header_size + field.contents().size
   layout.write_header(edit room, 0, field.tag(), field.word())
-  room[layout.header_size..size].copy_from(field.contents())
+  room[header_size..size].copy_from(field.contents())
   size
 }
 
@@ -166,7 +166,7 @@ fn write_members(members: [Value], levels: Levels, edit room: [u8]) -> Size {
     invariant frames.strings_in(room[..size]) == each_encoded(members)[..at]
 
     spec done = room[..size]
-    written = write(member, levels, edit room[size + frames.header_size..])
+    written = write(member, levels, edit room[size + frames.prefix_size..])
     size += frames.close(edit room[size..], written)
     proof frames.runs_join(done, room[done.size..size], room[..size])
   }
@@ -188,8 +188,8 @@ fn write_entries(entries: [(Value, Value)], levels: Levels, edit room: [u8]) -> 
     invariant frames.strings_in(room[..size]) == each_entry_encoded(entries)[..at]
 
     spec done = room[..size]
-    name_size = write(name, levels, edit room[size + frames.header_size..])
-    value_size = write(value, levels, edit room[size + frames.header_size + name_size..])
+    name_size = write(name, levels, edit room[size + frames.prefix_size..])
+    value_size = write(value, levels, edit room[size + frames.prefix_size + name_size..])
     size += frames.close(edit room[size..], name_size + value_size)
     proof frames.runs_join(done, room[done.size..size], room[..size])
   }

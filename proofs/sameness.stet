@@ -9,8 +9,8 @@ spec fn token_size(bytes: [u8]) -> Int {
 
   if bytes.size == 0 or list_tag <= bytes[0] <= end_tag { return 1 }
   has_contents = bytes[0] == layout.text_tag or bytes[0] == layout.bytes_tag
-  if bytes.size < layout.header_size or not has_contents { return layout.header_size }
-  layout.header_size + bytes[1..layout.header_size].load_le64(0)
+  if bytes.size < header_size or not has_contents { return header_size }
+  header_size + bytes[1..header_size].load_le64(0)
 }
 
 spec fn depth_change(tag: u8) -> Int {

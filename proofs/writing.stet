@@ -15,13 +15,13 @@ spec fn items_size(items: [Value]) -> Int {
 spec fn members_size(members: [Value]) -> Int {
   claim result >= 0
 
-  members.sum(member => 8 + member.unsorted_size())
+  members.sum(member => member_overhead + member.unsorted_size())
 }
 
 spec fn entries_size(entries: [(Value, Value)]) -> Int {
   claim result >= 0
 
-  entries.sum(entry => 8 + entry.0.unsorted_size() + entry.1.unsorted_size())
+  entries.sum(entry => member_overhead + entry.0.unsorted_size() + entry.1.unsorted_size())
 }
 
 spec fn is_least_room(values: [Value], least: Int) -> Bool {
