@@ -10,8 +10,11 @@ part proofs/frames
 // A prefix is one word. It's only there for the sorting, and never reaches the mixer.
 pub const prefix_size = 8
 
-// How many times a run of frames may still be halved. No slice has more than 2^48 items.
-type Halvings = Int where 0 <= it <= 48
+// This many halvings take `Size.max_items()` frames down to one.
+const most_halvings = 48
+
+// How many times a run of frames may still be halved.
+type Halvings = Int where 0 <= it <= most_halvings
 
 pub spec fn joined(strings: [[u8]]) -> [u8] {
   if strings.size == 0 { [] } else { strings[0] + joined(strings[1..]) }
@@ -69,11 +72,11 @@ pub fn close(edit frame: [u8], size: Size) -> Size {
 // The first `size` bytes of `room` are `count` frames. This replaces them with their strings, in
 // rising order with no repeats or prefixes, and returns how many bytes those take.
 pub fn sort(edit room: [u8], size: Size, count: Size) -> Size {
-  require 2 * size <= room.size, count <= 1 << 48
+  require 2 * size <= room.size, count <= Size.max_items()
   proved require is_framed(room[..size]) and strings_in(room[..size]).size == count
   claim result <= size and room[..result] == joined(in_order(strings_in((old room)[..size])))
 
-  kept = merge_sort(edit room[..size], count, halvings: 48, edit room[size..])
+  kept = merge_sort(edit room[..size], count, most_halvings, edit room[size..])
   drop_prefixes(edit room[..kept])
 }
 

@@ -199,11 +199,11 @@ pub fn room_for(key: [Value]) -> Size fails Refusal {
   claim never allocates
 
   prove every value in key {
-    every room in 0..=1 << 48 {
-      if value.fits_in(room) { value.fits_in(1 << 48) }
+    every room in 0..=Size.max_items() {
+      if value.fits_in(room) { value.fits_in(Size.max_items()) }
     }
   } by {
-    more_room_is_enough(value, room, 1 << 48)
+    more_room_is_enough(value, room, Size.max_items())
   }
 
   room_to_feed(key, depth_limit)

@@ -33,7 +33,7 @@ pub proof fn low_half_is_hash64(bytes: [u8], seed: u64) {
 // A row that's stored under one key is found under any key that equals it.
 pub proof fn same_fields_have_same_hash(a: [Field], b: [Field], seed: u64) {
   require a.size == b.size, every i in 0..a.size { a[i].is_same_as(b[i]) }
-  require fields.encoded(a).size <= 1 << 48  // That's the most that a slice can hold.
+  require fields.encoded(a).size <= Size.max_items()
   claim fields.hash64(a, seed) == fields.hash64(b, seed)
   claim fields.hash128(a, seed) == fields.hash128(b, seed)
 
@@ -43,7 +43,7 @@ pub proof fn same_fields_have_same_hash(a: [Field], b: [Field], seed: u64) {
 // So is one whose sets and maps came in another order, or with other repeats, at any depth.
 pub fn same_keys_have_same_hash(a: [Value], b: [Value], edit room: [u8], seed: u64) -> Bool
     fails Refusal {
-  proved require nested.is_same_key(a, b) and nested.encoded(a).size <= 1 << 48
+  proved require nested.is_same_key(a, b) and nested.encoded(a).size <= Size.max_items()
   claim succeeds == (nested.is_accepted(a, room.size) and nested.is_accepted(b, room.size))
   claim if succeeds { result }
 

@@ -8,8 +8,9 @@ part of nested
 // How many more groups may be entered. Counting it down is what limits the stack.
 type Levels = Int where 0 <= it <= depth_limit
 
-// A value is written in one half of its room, and the other half is for sorting.
-type HalfRoom = Int where 0 <= it <= 1 << 47
+// Room is a slice, so the most that there can be is `Size.max_items()`. A value is written in one
+// half of its room, and the other half is for sorting.
+type HalfRoom = Int where 0 <= it <= Size.max_items() / 2
 
 inline fn one_deeper(levels: Levels) -> Levels fails Refusal {
   Levels.of(levels - 1) else fail :too_deep
@@ -20,8 +21,9 @@ inline fn half_room(size: Int) -> HalfRoom fails Refusal { HalfRoom.of(size) els
 // Each outermost set or map has all the room to itself, so the largest decides how much is needed.
 fn room_to_feed(values: [Value], levels: Levels) -> Size fails Refusal {
   decreases levels
-  claim succeeds == every value in values { value.is_within(levels) and value.fits_in(1 << 48) }
-  claim if succeeds { result <= 1 << 48 and is_least_room(values, result) }
+  claim succeeds
+    == every value in values { value.is_within(levels) and value.fits_in(Size.max_items()) }
+  claim if succeeds { result <= Size.max_items() and is_least_room(values, result) }
 
   var most: Size = 0
   for at, value in values {
@@ -41,7 +43,7 @@ fn room_to_feed(values: [Value], levels: Levels) -> Size fails Refusal {
 // How many bytes a value would take with all its repeats, and each member or entry in a frame.
 fn measure(value: Value, levels: Levels) -> HalfRoom fails Refusal {
   decreases levels
-  claim succeeds == (value.is_within(levels) and value.unsorted_size() <= 1 << 47)
+  claim succeeds == (value.is_within(levels) and 2 * value.unsorted_size() <= Size.max_items())
   claim if succeeds { result == value.unsorted_size() }
 
   if value.field() is some(field) { return half_room(header_size + field.contents().size) }

@@ -25,7 +25,7 @@ spec fn entries_size(entries: [(Value, Value)]) -> Int {
 }
 
 spec fn is_least_room(values: [Value], least: Int) -> Bool {
-  every room in 0..=1 << 48 {
+  every room in 0..=Size.max_items() {
     (least <= room) == every value in values { value.fits_in(room) }
   }
 }
