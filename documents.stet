@@ -69,6 +69,7 @@ pub fn Document.set(members: [Document]) -> Document fails Refusal {
 }
 
 pub fn Document.map(entries: [(Document, Document)]) -> Document fails Refusal {
+  // This is `nested.entry_bytes` again, in terms of the documents that the caller has.
   spec pairs = entries.map(entry => entry.0.bytes + entry.1.bytes)
   claim if succeeds {
     result.bytes == [map_tag] + joined(in_order(pairs)) + [end_tag]
@@ -76,7 +77,7 @@ pub fn Document.map(entries: [(Document, Document)]) -> Document fails Refusal {
 
   var borrowed = List<(Value, Value)>()
   for at, (name, value) in entries {
-    invariant borrowed.map(entry => entry.0.encoded() + entry.1.encoded()) == pairs[..at]
+    invariant nested.each_entry_encoded(borrowed) == pairs[..at]
 
     borrowed.push((:document(name), :document(value)))
   }
@@ -85,7 +86,7 @@ pub fn Document.map(entries: [(Document, Document)]) -> Document fails Refusal {
 }
 
 fn as_values(documents: [Document]) -> List<Value> {
-  claim result.map(item => item.encoded()) == each_encoded(documents)
+  claim nested.each_encoded(result) == each_encoded(documents)
 
   var values = List<Value>()
   for document in documents { values.push(:document(document)) }

@@ -80,19 +80,25 @@ pub inline fn Value.field(self) -> Field? {
 // The bytes that a value is fed to the mixer as.
 pub spec fn Value.encoded(self) -> [u8] {
   match self {
-    :list(items) => [list_tag] + joined(items.map(item => item.encoded())) + [end_tag]
-    :set(members) => [set_tag] + joined(in_order(members.map(item => item.encoded()))) + [end_tag]
-    :map(entries) => {
-      pairs = entries.map(entry => entry.0.encoded() + entry.1.encoded())
-      [map_tag] + joined(in_order(pairs)) + [end_tag]
-    }
+    :list(items) => [list_tag] + joined(each_encoded(items)) + [end_tag]
+    :set(members) => [set_tag] + joined(in_order(each_encoded(members))) + [end_tag]
+    :map(entries) => [map_tag] + joined(in_order(each_entry_encoded(entries))) + [end_tag]
     :document(document) => document.bytes
     else => (@field() else never).encoded()
   }
 }
 
 // The bytes that a key is fed to the mixer as.
-pub spec fn encoded(key: [Value]) -> [u8] { joined(key.map(item => item.encoded())) }
+pub spec fn encoded(key: [Value]) -> [u8] { joined(each_encoded(key)) }
+
+internal spec fn each_encoded(values: [Value]) -> [[u8]] { values.map(item => item.encoded()) }
+
+// An entry's bytes are its name's and then its value's.
+spec fn entry_bytes(entry: (Value, Value)) -> [u8] { entry.0.encoded() + entry.1.encoded() }
+
+internal spec fn each_entry_encoded(entries: [(Value, Value)]) -> [[u8]] {
+  entries.map(entry => entry_bytes(entry))
+}
 
 // Whether a value has no more than `levels` groups inside one another.
 pub spec fn Value.is_within(self, levels: Int) -> Bool {

@@ -149,7 +149,7 @@ internal proof fn encoding_is_one_value(value: Value) {
   }
 
   if value is :map(entries) {
-    prove every entry in entries { is_values(entry.0.encoded() + entry.1.encoded(), 2) } by {
+    prove every entry in entries { is_values(entry_bytes(entry), 2) } by {
       encoding_is_one_value(entry.0)
       encoding_is_one_value(entry.1)
     }
@@ -171,7 +171,7 @@ proof fn each_is_one_value(values: [Value]) {
 proof fn each_is_two_values(entries: [(Value, Value)]) {
   claim every bytes in each_entry_encoded(entries) { is_values(bytes, 2) }
 
-  prove every entry in entries { is_values(entry.0.encoded() + entry.1.encoded(), 2) } by {
+  prove every entry in entries { is_values(entry_bytes(entry), 2) } by {
     encoding_is_one_value(entry.0)
   }
 }
@@ -215,8 +215,6 @@ proof fn sets_agree(a: [Value], b: [Value]) {
     each_encoded(a).has(y.encoded()) == any x in a { x.is_same_as(y) }
   }
 }
-
-spec fn entry_bytes(entry: (Value, Value)) -> [u8] { entry.0.encoded() + entry.1.encoded() }
 
 spec fn is_same_entry(a: (Value, Value), b: (Value, Value)) -> Bool {
   a.0.is_same_as(b.0) and a.1.is_same_as(b.1)

@@ -1,11 +1,5 @@
 part of nested
 
-spec fn each_encoded(values: [Value]) -> [[u8]] { values.map(item => item.encoded()) }
-
-spec fn each_entry_encoded(entries: [(Value, Value)]) -> [[u8]] {
-  entries.map(entry => entry.0.encoded() + entry.1.encoded())
-}
-
 spec fn items_size(items: [Value]) -> Int {
   claim result >= 0
 
