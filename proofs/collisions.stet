@@ -1,39 +1,48 @@
-// Lemmas for the quality checks.
+// The terms of the collision check's claims, and then the lemmas that prove them.
 
 part of quality
 
-// The part of `copies` that holds the key for one bit of each byte.
-spec fn copy_of(copies: [u8], key: [u8], bit: Int) -> [u8] {
-  require 0 <= bit < 8, key.size <= 1 << 56, copies.size == 8 * stride(key.size)
-
-  copies[bit * stride(key.size)..bit * stride(key.size) + key.size]
+// Each key's hash. Only the distinct keys are really hashed.
+pub spec fn hashes_of<K: Key>(keys: [K], hash: fn(K) -> Hash128) -> [Hash128?] {
+  keys.map(key => answer_for(key, hash))
 }
 
-// Whether `changes` has the output bits that differ between two hashes, under this input bit.
-spec fn holds_change(changes: [u64], input_bit: Int, first: Hash128?, second: Hash128?) -> Bool {
-  first is some(before)
-    and second is some(after)
-    and 0 <= 2 * input_bit
-    and 2 * input_bit + 1 < changes.size
-    and changes[2 * input_bit] == before.low ^ after.low
-    and changes[2 * input_bit + 1] == before.high ^ after.high
+// Whether each key differs from all those before it.
+pub spec fn firsts_of<K: Key>(keys: [K]) -> [Bool] {
+  claim result.size == keys.size
+  claim every at in 0..keys.size { result[at] == repeats.is_first_at(keys, at) }
+
+  range_list(0, keys.size).map(at => repeats.is_first_at(keys, at))
 }
 
-proof fn change_shows_flips(changes: [u64], input_bit: Int, first: Hash128?, second: Hash128?) {
-  claim if holds_change(changes, input_bit, first, second)
-      and first is some(before)
-      and second is some(after) {
-    every output_bit in 0..128 {
-      digit(changes, 2 * input_bit + output_bit / 64, output_bit % 64)
-        == Int(is_set(before, output_bit) != is_set(after, output_bit))
+// Whether two hashes have the same low `bits` bits.
+pub spec fn agree(a: Hash128, b: Hash128, bits: Width) -> Bool {
+  every bit in 0..128 { bit >= bits or is_set(a, bit) == is_set(b, bit) }
+}
+
+// Whether neither of the keys at two positions is a repeat, and their hashes agree.
+pub spec fn collide(is_first: [Bool], hashes: [Hash128?], bits: Width, a: Int, b: Int) -> Bool {
+  0 <= a < b < min(is_first.size, hashes.size)
+    and is_first[a]
+    and is_first[b]
+    and hashes[a] is some(first)
+    and hashes[b] is some(second)
+    and agree(first, second, bits)
+}
+
+// How many pairs collide among the first `size` keys.
+pub spec fn collision_count(is_first: [Bool], hashes: [Hash128?], bits: Width, size: Int) -> Int {
+  range_list(0, size).sum(b => range_list(0, b).count(a => collide(is_first, hashes, bits, a, b)))
+}
+
+// Whether a report counts every collision and nothing else, and its example is the first of them.
+pub spec fn Collisions.is_right(self, is_first: [Bool], hashes: [Hash128?]) -> Bool {
+  @colliding_pairs == collision_count(is_first, hashes, @bits, is_first.size)
+    and if @example is some((a, b)) {
+      collide(is_first, hashes, @bits, a, b) and collision_count(is_first, hashes, @bits, b) == 0
+    } else {
+      @colliding_pairs == 0
     }
-  }
-}
-
-proof fn high_byte_is_flipped(word: u16, bit: Int) {
-  require 0 <= bit < 8
-  claim (word ^ (u16(0x100) << bit)) % 256 == word % 256 by bits
-  claim (word ^ (u16(0x100) << bit)) / 256 == u8(word / 256) ^ (u8(1) << bit) by bits
 }
 
 // How many distinct keys come before a position, which is the index of that key's hash.
