@@ -1,63 +1,10 @@
-// The avalanche check: its report, and how it counts and judges the flips.
+// The avalanche check. What a user calls comes first, then its report, and then its helpers.
 
 part of quality
 
-// An output bit's bias is the worst that it shows for any one input bit.
-pub data OutputBit { bias: F64, worst_input_bit: Int }
-
-// How evenly a flipped input bit spreads. Input bit 0 is the lowest bit of a key's first byte.
-pub type Avalanche {
-  pub readonly samples: Count,
-  pub readonly bias_limit: BiasLimit,
-  // `flips[i][o]` counts the samples in which flipping input bit i flipped output bit o.
-  pub readonly flips: List<[Size; 128]>,
-  // One for each output bit that was looked at, lowest first.
-  pub readonly output_bits: List<OutputBit>,
-  // The output bits whose bias is above the limit, lowest first.
-  pub readonly flagged: List<Int>,
-}
-  claim @output_bits.size <= 128
-  // A bit is flagged exactly when the bias that the report gives for it is above the limit.
-  claim every number, bit in @output_bits { @flagged.has(number) == (bit.bias > @bias_limit) }
-  claim every number in @flagged { 0 <= number < @output_bits.size }
-  // The flagged bits are in order, and none is listed twice.
-  claim every later in 0..@flagged.size {
-    every earlier in 0..later { @flagged[earlier] < @flagged[later] }
-  }
-  // No count shows a bias above the limit without its output bit being flagged.
-  claim every number in 0..@output_bits.size {
-    every row in @flips {
-      if bias(row[number], @samples) > @bias_limit { @flagged.has(number) }
-    }
-  }
-  // An output bit's bias is the worst over all input bits.
-  claim every number, bit in @output_bits {
-    every row in @flips { bias(row[number], @samples) <= bit.bias }
-  }
-  // Every bias in the report was really measured, for the input bit that it names.
-  claim every number, bit in @output_bits {
-    0 <= bit.worst_input_bit < @flips.size
-      and identical(bit.bias, bias(@flips[bit.worst_input_bit][number], @samples))
-  }
-
-Avalanche is Shown {
-  fn text(self) -> Text {
-    claim result.ends_with(", a limit that no hash can fail") == (@bias_limit == 1.0)
-
-    var text = "{@flagged.size} of {@output_bits.size} output bits have a bias above {@bias_limit}"
-    for number, bit in @output_bits {
-      // So far it ends with a number, and not with those words.
-      invariant not text.ends_with("l")
-
-      if not @flagged.has(number) { continue }
-      text.add("\n  bit {number}: {bit.bias.to_fixed(4)}, for input bit {bit.worst_input_bit}")
-    }
-
-    // No bias is above 1, so without these words the report would pass for a clean one.
-    if @bias_limit == 1.0 { text.add(", a limit that no hash can fail") }
-    text
-  }
-}
+// A bias runs from 0, for a bit that flips in exactly half of the trials, to 1, for a bit that
+// always flips or never does. NaN isn't a limit, since nothing would ever be flagged.
+pub type BiasLimit = F64 where 0.0 <= it <= 1.0
 
 // Flips each bit of `samples` random keys in turn, and counts the output bits that flip with it.
 // The same `sample_seed` draws the same keys. It calls `hash` about 8 * key_size * samples times,
@@ -124,6 +71,79 @@ pub fn avalanche(
   }
 
   judge(tally.counts(), samples, bits, bias_limit)
+}
+
+// Returns a bias that a perfect hash goes above in fewer than 1 run in 10,000, which makes it a
+// sensible limit. More samples lower it, but one or two bytes have so few values that even a
+// perfect hash is uneven over all of them.
+//
+// Careful: with fewer than 100 samples it may be 1, and that limit flags nothing. The report's text
+// then says so.
+pub fn chance_bias(key_size: Count, samples: Count = 10_000) -> BiasLimit {
+  pairs_of_keys = F64(2.0).pow(8.0 * F64(key_size) - 1.0)
+  deviation = (1.0 / F64(samples) + 1.0 / pairs_of_keys).sqrt()
+
+  // Six deviations are enough for 32 bytes. A longer key has more counts that could be unlucky, so
+  // each has to be that much less likely to, and the odds of z deviations fall as e^(-z^2 / 2).
+  deviations = (36.0 + 2.0 * max(F64(key_size) / 32.0, 1.0).ln()).sqrt()
+  BiasLimit.of(min(deviations * deviation, 1.0)) else panic("a square root isn't negative")
+}
+
+// An output bit's bias is the worst that it shows for any one input bit.
+pub data OutputBit { bias: F64, worst_input_bit: Int }
+
+// How evenly a flipped input bit spreads. Input bit 0 is the lowest bit of a key's first byte.
+pub type Avalanche {
+  pub readonly samples: Count,
+  pub readonly bias_limit: BiasLimit,
+  // `flips[i][o]` counts the samples in which flipping input bit i flipped output bit o.
+  pub readonly flips: List<[Size; 128]>,
+  // One for each output bit that was looked at, lowest first.
+  pub readonly output_bits: List<OutputBit>,
+  // The output bits whose bias is above the limit, lowest first.
+  pub readonly flagged: List<Int>,
+}
+  claim @output_bits.size <= 128
+  // A bit is flagged exactly when the bias that the report gives for it is above the limit.
+  claim every number, bit in @output_bits { @flagged.has(number) == (bit.bias > @bias_limit) }
+  claim every number in @flagged { 0 <= number < @output_bits.size }
+  // The flagged bits are in order, and none is listed twice.
+  claim every later in 0..@flagged.size {
+    every earlier in 0..later { @flagged[earlier] < @flagged[later] }
+  }
+  // No count shows a bias above the limit without its output bit being flagged.
+  claim every number in 0..@output_bits.size {
+    every row in @flips {
+      if bias(row[number], @samples) > @bias_limit { @flagged.has(number) }
+    }
+  }
+  // An output bit's bias is the worst over all input bits.
+  claim every number, bit in @output_bits {
+    every row in @flips { bias(row[number], @samples) <= bit.bias }
+  }
+  // Every bias in the report was really measured, for the input bit that it names.
+  claim every number, bit in @output_bits {
+    0 <= bit.worst_input_bit < @flips.size
+      and identical(bit.bias, bias(@flips[bit.worst_input_bit][number], @samples))
+  }
+
+Avalanche is Shown {
+  fn text(self) -> Text {
+    claim result.ends_with(", a limit that no hash can fail") == (@bias_limit == 1.0)
+
+    var text = "{@flagged.size} of {@output_bits.size} output bits have a bias above {@bias_limit}"
+    for number, bit in @output_bits {
+      // So far it ends with a number, and not with those words.
+      invariant not text.ends_with("l")
+
+      if not @flagged.has(number) { continue }
+      text.add("\n  bit {number}: {bit.bias.to_fixed(4)}, for input bit {bit.worst_input_bit}")
+    }
+
+    // No bias is above 1, so without these words the report would pass for a clean one.
+    if @bias_limit == 1.0 { text.add(", a limit that no hash can fail") }
+    text
+  }
 }
 
 // Returns the next key, and the generator that's left. It's optional so that a spec can call it
@@ -199,22 +219,6 @@ inline fn move_flip(edit flipped: [u8], key: [u8], at: Int, bit: Int, two_bytes:
 
   flipped.store_le16(at, two_bytes ^ (u16(0x100) << bit))
   proof high_byte_is_flipped(two_bytes, bit)
-}
-
-// Returns a bias that a perfect hash goes above in fewer than 1 run in 10,000, which makes it a
-// sensible limit. More samples lower it, but one or two bytes have so few values that even a
-// perfect hash is uneven over all of them.
-//
-// Careful: with fewer than 100 samples it may be 1, and that limit flags nothing. The report's text
-// then says so.
-pub fn chance_bias(key_size: Count, samples: Count = 10_000) -> BiasLimit {
-  pairs_of_keys = F64(2.0).pow(8.0 * F64(key_size) - 1.0)
-  deviation = (1.0 / F64(samples) + 1.0 / pairs_of_keys).sqrt()
-
-  // Six deviations are enough for 32 bytes. A longer key has more counts that could be unlucky, so
-  // each has to be that much less likely to, and the odds of z deviations fall as e^(-z^2 / 2).
-  deviations = (36.0 + 2.0 * max(F64(key_size) / 32.0, 1.0).ln()).sqrt()
-  BiasLimit.of(min(deviations * deviation, 1.0)) else panic("a square root isn't negative")
 }
 
 fn judge(

@@ -1,6 +1,21 @@
-// The collision check: its report, and how it finds the pairs.
+// The collision check. What a user calls comes first, then its report, and then its helpers.
 
 part of quality
+
+// Counts the pairs of different keys whose hashes agree in their low `bits` bits. A few million
+// keys should have none at 64 bits, so to learn more, pass the width of your table's index.
+pub fn collisions<K: Key + Copy>(
+  keys: [K],
+  bits: Width = 64,
+  hash: fn(K) -> Hash128,
+) -> Collisions {
+  claim result.bits == bits and result.distinct_keys == firsts_of(keys).count(flag => flag)
+  claim result.repeated_keys == keys.size - result.distinct_keys
+  claim if result.example is some((a, b)) { 0 <= a < b < keys.size and keys[a] != keys[b] }
+  claim result.is_right(firsts_of(keys), hashes_of(keys, hash))
+
+  collisions_in_groups(keys, bits, group_size: 16_384, hash)
+}
 
 // How often some keys collide. Three keys that share a hash make three pairs.
 pub data Collisions {
@@ -21,21 +36,6 @@ Collisions is Shown {
     keys = @distinct_keys.with_noun("distinct key", "distinct keys")
     "{pairs} among {keys} at {@bits} bits, where chance gives {@expected_pairs.to_fixed(1)}"
   }
-}
-
-// Counts the pairs of different keys whose hashes agree in their low `bits` bits. A few million
-// keys should have none at 64 bits, so to learn more, pass the width of your table's index.
-pub fn collisions<K: Key + Copy>(
-  keys: [K],
-  bits: Width = 64,
-  hash: fn(K) -> Hash128,
-) -> Collisions {
-  claim result.bits == bits and result.distinct_keys == firsts_of(keys).count(flag => flag)
-  claim result.repeated_keys == keys.size - result.distinct_keys
-  claim if result.example is some((a, b)) { 0 <= a < b < keys.size and keys[a] != keys[b] }
-  claim result.is_right(firsts_of(keys), hashes_of(keys, hash))
-
-  collisions_in_groups(keys, bits, group_size: 16_384, hash)
 }
 
 // The report is the same for any group size. Tests pass a small one.

@@ -6,10 +6,15 @@
 //
 //     Console.print("{quality.collisions(names, bits: 16, name => keyhash.hash128(name))}")
 //
+// There are three functions to call:
+// - `avalanche`, in avalanche.stet, measures how evenly a flipped input bit spreads.
+// - `chance_bias`, beside it, gives a sensible limit for that.
+// - `collisions`, in collisions.stet, counts how often your own keys collide.
+//
 // The avalanche check judges each output bit alone, so another hash needs both checks. Passing both
 // doesn't show that its bits are independent.
 //
-// Unlike hashing, the checks allocate.
+// Unlike hashing, the checks allocate. This file has only what they share.
 
 pub module
 
@@ -23,10 +28,6 @@ import ./tally { Tally, digit }
 
 // How many of a hash's low bits a check looks at. With 64, it measures `hash64`.
 pub type Width = Int where 1 <= it <= 128
-
-// A bias runs from 0, for a bit that flips in exactly half of the trials, to 1, for a bit that
-// always flips or never does. NaN isn't a limit, since nothing would ever be flagged.
-pub type BiasLimit = F64 where 0.0 <= it <= 1.0
 
 pub type Count = Size where it >= 1
 
