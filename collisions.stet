@@ -102,7 +102,7 @@ fn hash_firsts<K: Key>(
     invariant holds_hashes(lows, highs, is_first, hashes_of(keys, hash), bits, position)
 
     if not is_first[position] { continue }
-    (high, low) = low_bits(answer_for(key, hash) else never, bits)
+    (high, low) = low_bits(answer(key, hash) else never, bits)
     lows.push(low)
     if bits > 64 { highs.push(high) }
   }

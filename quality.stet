@@ -33,10 +33,7 @@ pub type Count = Size where it >= 1
 
 // Calls a hash. In code this is never none, but to a proof it is if the hash panics on that key, so
 // the claims hold even for a hash that might.
-inline fn answer(key: [u8], hash: fn([u8]) -> Hash128) -> Hash128? { hash(key) }
-
-// Like `answer`, for a key of any type.
-inline fn answer_for<K: Key>(key: K, hash: fn(K) -> Hash128) -> Hash128? { hash(key) }
+inline fn answer<K>(key: K, hash: fn(K) -> Hash128) -> Hash128? { hash(key) }
 
 // Whether a bit of a hash is set. Bit 0 is the lowest of `low`, and bit 64 the lowest of `high`.
 pub spec fn is_set(hash: Hash128, bit: Int) -> Bool {

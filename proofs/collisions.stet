@@ -4,7 +4,7 @@ part of quality
 
 // Each key's hash. Only the distinct keys are really hashed.
 pub spec fn hashes_of<K: Key>(keys: [K], hash: fn(K) -> Hash128) -> [Hash128?] {
-  keys.map(key => answer_for(key, hash))
+  keys.map(key => answer(key, hash))
 }
 
 // Whether each key differs from all those before it.
