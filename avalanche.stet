@@ -133,7 +133,8 @@ Avalanche is Shown {
 
     var text = "{@flagged.size} of {@output_bits.size} output bits have a bias above {@bias_limit}"
     for number, bit in @output_bits {
-      // So far it ends with a number, and not with those words.
+      // So far it ends with a number, and so not with the "l" of "fail", the claim's last word. The
+      // prover can show that of one letter, but gives up on the whole phrase.
       invariant not text.ends_with("l")
 
       if not @flagged.has(number) { continue }

@@ -104,7 +104,7 @@ test "so do the flips of a hash that keeps state" (seed: u64) {
 }
 
 test "a bias is how far a bit is from flipping in half of the trials" {
-  expect bias(0, 1) == 1.0 and bias(1, 1) == 1.0 and bias(0, 1 << 56) == 1.0
+  expect bias(0, 1) == 1.0 and bias(1, 1) == 1.0 and bias(0, Size.largest()) == 1.0
   expect bias(50, 100) == 0.0 and bias(75, 100) == 0.5 and bias(1, 3) == 1.0 / 3.0
 }
 

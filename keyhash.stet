@@ -141,8 +141,11 @@ pub inline fn Hasher.hash128(self) -> Hash128 {
   finish128(@mixed_short(), u64(@short_size))
 }
 
-// The two calls are the same, but the first is compiled without the spare mix that 8 to 16 bytes
-// otherwise get. Bytes that have just been stored are slow to load, so here it isn't hidden.
+// The two calls give the same answer, and the first is only there for speed.
+//
+// To save a branch, `mix_tail` gives 8 to 16 bytes a spare mix and throws it away. That costs a
+// slice almost nothing, but here the mix would wait for bytes that have just been stored, which are
+// slow to load. Behind the test of the size, the compiler makes a copy that leaves it out.
 inline fn Hasher.mixed_short(self) -> Mixer {
   key = @short[..@short_size]
   if key.size <= 16 { return mixer.mix_tail(key, u64(key.size), @seed) }

@@ -290,9 +290,10 @@ pub fn Hasher.add_values(edit self, values: [Value], edit room: [u8]) fails Refu
   feed(edit @flat, values, depth_limit, edit room)
 }
 
-// Begins a list, whose items are all that's added until its `end_list`.
+// Begins a list, whose items are all that's added until its `end_list`. It's only refused if
+// `open_lists`, which is a Size, can't count any higher.
 pub fn Hasher.begin_list(edit self) fails Refusal {
-  claim fails == (old @open_lists == 1 << 56)
+  claim fails == (old @open_lists == Size.largest())
   claim if fails {
     identical(self, old self)
   } else {

@@ -16,6 +16,9 @@ pub data Hashes { lows: List<u64>, highs: List<u64> }
 // is wide enough for any list.
 pub data Pairs { count: i128 = 0, first: (Int, Int)? = none }
 
+// No list has more pairs than this, which is how the proofs know that `count` can't overflow.
+const most_pairs = i128(Size.largest()) * Size.largest()
+
 // The hashes so far that have one value.
 data Bucket { first_index: Int, size: Int }
 
@@ -42,7 +45,10 @@ pub spec fn Hashes.matches(self, indexes: [Int], value: (u64, u64)) -> Int {
 // Each hash makes a pair with every equal one before it.
 pub spec fn Hashes.pair_count(self, indexes: [Int]) -> Int {
   claim 0 <= result
-  claim if indexes.size <= 1 << 56 { result <= indexes.size << 56 }
+
+  // A proof's list may be of any size, but a real one's is a Size, and that limits each hash's
+  // pairs.
+  claim if indexes.size <= Size.largest() { result <= indexes.size * Size.largest() }
 
   last = indexes.last() else return 0
   earlier = indexes[..indexes.size - 1]
@@ -102,7 +108,7 @@ pub fn Hashes.pairs(self, group_size: Int) -> Pairs {
   proof @first_pairs_of_groups(group_count, @lows.size)
   prove by_group.sum(pairs => pairs.count) == range_list(0, group_count)
     .sum(group => @pair_count(@members(group, group_count, 0, @lows.size)))
-  prove every pairs in by_group { 0 <= pairs.count <= 1 << 112 }
+  prove every pairs in by_group { 0 <= pairs.count <= most_pairs }
 
   Pairs {
     count: by_group.sum(pairs => pairs.count),
@@ -200,7 +206,7 @@ fn Hashes.pairs_among(self, stretches: [[Int]]) -> Pairs {
       prove @matches(joined(stretches[..number]) + indexes[..at], @value(index)) <= @lows.size
       edit bucket = buckets.get_or_insert(@at(index), Bucket { first_index: index, size: 0 })
       if pairs.first is none and bucket.size > 0 { pairs.first = (bucket.first_index, index) }
-      prove 0 <= bucket.size <= @lows.size and 0 <= pairs.count <= 1 << 112
+      prove 0 <= bucket.size <= @lows.size and 0 <= pairs.count <= most_pairs
       pairs.count += bucket.size
       bucket.size += 1
     }

@@ -29,6 +29,9 @@ pub spec fn Value.is_same_as(self, other: Value) -> Bool {
   }
 }
 
+// Whether two keys are the same, part by part. Unlike `fields.is_same_key`, this is only a spec, so
+// claims can use it but a program can't. To compare keys with groups, make a document of each part
+// with `Document.of`, and use `==`.
 pub spec fn is_same_key(a: [Value], b: [Value]) -> Bool {
   a.size == b.size and every at in 0..a.size { a[at].is_same_as(b[at]) }
 }

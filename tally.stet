@@ -71,9 +71,10 @@ pub fn Tally.add(edit self, edit row: List<u64>) {
   @levels.push(Level { digits: List.filled(@width, 0), first: row, is_waiting: true })
 }
 
-// Returns the counts for each two words of a row, with the first word's lowest bit first.
+// Returns the counts for each two words of a row, with the first word's lowest bit first. Each
+// count is a Size, so there mustn't be more rows than that can hold.
 pub fn Tally.counts(take self) -> List<[Size; 128]> {
-  proved require @rows() <= 1 << 56
+  proved require @rows() <= Size.largest()
   claim result.size == @width / 2
   claim every pair, counts in result {
     every bit in 0..128 { counts[bit] == @count(2 * pair + bit / 64, bit % 64) }
@@ -127,10 +128,11 @@ simd fn add_digits(edit sums: [u64], others: [u64], edit carries: [u64]) {
   }
 }
 
+// Reads the counts of one word's bits, each of which has to fit in a Size.
 simd fn read_counts(digits: [List<u64>], word: Int, edit counts: [Size]) {
   require counts.size == 64
   proved require every level in digits { 0 <= word < level.size }
-  proved require every bit in 0..64 { number(digits, word, bit) <= 1 << 56 }
+  proved require every bit in 0..64 { number(digits, word, bit) <= Size.largest() }
   claim every bit in 0..64 { counts[bit] == number(digits, word, bit) }
 
   var totals = [u64(0); 64]
@@ -147,10 +149,10 @@ simd fn read_counts(digits: [List<u64>], word: Int, edit counts: [Size]) {
   for bit in 0..64 { counts[bit] = Size(totals[bit]) }
 }
 
-// Appends one of a word's bits to a binary number.
+// Appends one of a word's bits to a binary number. The shift loses nothing if that fits in a Size.
 inline fn with_digit(higher: u64, bits: u64, bit: Int) -> u64 {
   require 0 <= bit < 64
-  claim if higher <= 1 << 56 { result == 2 * higher + Int(has_bit(bits, bit)) }
+  claim if higher <= Size.largest() { result == 2 * higher + Int(has_bit(bits, bit)) }
 
   (higher <<% 1) | ((bits >> bit) & 1)
 }

@@ -53,9 +53,10 @@ pub spec fn flip_count(
     + Int(does_flip(last, input_bit, output_bit, hash))
 }
 
-// The part of `copies` that holds the key for one bit of each byte.
+// The part of `copies` that holds the key for one bit of each byte. A proof's key may be of any
+// size, but `stride` only takes a Size.
 spec fn copy_of(copies: [u8], key: [u8], bit: Int) -> [u8] {
-  require 0 <= bit < 8, key.size <= 1 << 56, copies.size == 8 * stride(key.size)
+  require 0 <= bit < 8, key.size <= Size.largest(), copies.size == 8 * stride(key.size)
 
   copies[bit * stride(key.size)..bit * stride(key.size) + key.size]
 }
