@@ -11,9 +11,9 @@
 8. The collision report counts every collision among my keys, and never mistakes a repeated key for one. Keys that are the same by rule 2 are repeats.
 
 ## Other rules
-- Plain fields of different types differ even when their values look alike, so `:text("a")` isn't `:bytes("a")`. Groups of different kinds differ even when they're empty, and no group is the same as a field.
-- A key is hashed whole or refused, and never cut short. Repeats take room until they're sorted out, so they can get a key refused for too little room.
+- Groups of different kinds differ even when they're empty, and no group is the same as a field.
+- A key is hashed whole or refused, and never cut short.
 - The avalanche check draws its own random keys, the same ones each time unless the caller changes `sample_seed`.
-- A bias limit is from 0 to 1. NaN is refused, since it would never flag anything. A bias that equals the limit doesn't pass it.
+- A bias limit is from 0 to 1. NaN is refused, since it would never flag anything.
 - Both checks call the caller's hash on the caller's own core, so it may keep state or use ports.
 - The collision check counts pairs, so three different keys with one hash count as three.

@@ -35,7 +35,7 @@ fn main() {
 `hash64` is the low half of `hash128`. A hasher gives either at any time, and can carry on afterward. For a longer tour, run `stet run demo/main.stet` in this folder.
 
 ## Fields and numbers
-A field is `:text`, `:bytes`, `:int`, `:unsigned`, `:float`, `:number`, `:bool` or `:absent`, and a `match` with no `else` needs an arm for all eight. A field's type counts, so `:int(20)`, `:unsigned(20)` and `:float(20.0)` all differ. As floats, 0.0 and -0.0 are the same, and so are all NaNs.
+A field is `:text`, `:bytes`, `:int`, `:unsigned`, `:float`, `:number`, `:bool` or `:absent`, and a `match` with no `else` needs an arm for all eight. A field's type counts, so `:int(20)`, `:unsigned(20)` and `:float(20.0)` all differ, and so do `:text("a")` and `:bytes("a")`. As floats, 0.0 and -0.0 are the same, and so are all NaNs.
 
 A `:number` counts by its value alone, so use it where one client's 20 is another's 20.0. It's the same field as the plain float of that value, and never the same as a plain int or unsigned. It goes wherever a field can, and making one is never refused and doesn't allocate.
 
@@ -93,7 +93,7 @@ fn main() {
 
 All three ways give a key the same hash, and a flat key has the one that `fields` gives it. They mix, too: `Value.of` converts a `Field`, `:document(d)` is a value, and `nested.Hasher.after` carries on from a `fields.Hasher`.
 
-- **Room.** `nested.room_for(key)` says how many bytes a key needs. That's twice the size of its largest set or map, counting repeats, plus 16 bytes for each member or entry in it at any depth. Whatever is in no set or map needs none. A set, a map or a document that would need more than 2^48 bytes is refused.
+- **Room.** `nested.room_for(key)` says how many bytes a key needs. That's twice the size of its largest set or map, counting repeats, plus 16 bytes for each member or entry in it at any depth. So repeats can get a key refused, though they never change its hash. Whatever is in no set or map needs no room. A set, a map or a document that would need more than 2^48 bytes is refused.
 - **Depth.** One `Value` may have up to 128 groups inside one another. Documents and lists that come item by item don't count toward that. A document may be of any depth, and 2^56 lists may be open.
 - **Refusals.** A call fails with a `nested.Refusal` if a value is too deep or has too little room, if you ask for a hash while a list is open, or if you end a list when none is. The hasher is left as it was.
 - **Your own proofs.** Stet rejects your `must not panic` where you hash a `Value` or build a document. Use `must only panic explicitly`, or `claim never panics except ["deep recursion"]`.
@@ -220,7 +220,7 @@ fn main() {
 }
 ```
 
-- A bias is 0 if an output bit flips in half of the trials, and 1 if it always or never does. Each output bit is given its worst bias over the input bits.
+- A bias is 0 if an output bit flips in half of the trials, and 1 if it always or never does. Each output bit is given its worst bias over the input bits, and one that only equals your limit isn't flagged.
 - A finite sample always shows some bias, so pick a limit of at least `quality.chance_bias(key_size, samples)`. A perfect hash goes above that in fewer than 1 run in 10,000. For the default 10,000 samples, it's 0.06 with keys of 4 to 32 bytes, and 0.066 with keys of 1 KB.
 - **A limit of 1 flags nothing,** and `chance_bias` may give it for fewer than 100 samples. The report's text then ends ", a limit that no hash can fail". Code that only reads `flagged` has to check `bias_limit` too.
 - The collision check takes any key that a Set can hold. For keys of fields, floats or groups, give it documents.
