@@ -1,15 +1,10 @@
-// Helpers that several tests share. It isn't a .tests file, since large_groups.stet is a program.
+// Helpers that tests share with large_groups.stet, which is a program and so can't import a .tests
+// file. Those that only tests use are in helpers.tests.
 
-import codec
 import keyhash/fields
 import keyhash/nested { Value }
 
 pub const seeds = [u64(0), 7]
-
-// Reads hex digits, which may have spaces among them.
-pub fn from_hex(digits: Str) -> List<u8> {
-  codec.from_hex(digits.replace(" ", "")) else panic("the digits are hex")
-}
 
 // A key's hashes at both widths and with both seeds, in the least room that it may have. A flat key
 // also goes through `fields`, which has to give the same.
@@ -28,11 +23,4 @@ pub fn hashes(key: [Value]) -> List<u64> {
   }
 
   found
-}
-
-pub fn agree(keys: [List<Value>]) -> Bool { keys.all(key => hashes(key) == hashes(keys[0])) }
-
-// Each seed gives a key two words, and no two of all those words may be equal.
-pub fn differ(keys: [List<Value>]) -> Bool {
-  Set.of(keys.flat_map(key => hashes(key))).size == 2 * seeds.size * keys.size
 }
